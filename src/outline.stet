@@ -1,0 +1,93 @@
+// The layout of the office's file: lines of the form `key: value`, in sections. This module knows
+// nothing of what they mean.
+
+import unicode
+
+// Something in the file that the office has to correct.
+pub data Mistake { line: Int, message: Text }
+
+pub data Field { line: Int, key: Text, value: Text }
+
+// A section begins with a line that has one of these keys, and runs until the next such line.
+pub type Kind = evening | walk | teacher | interpreter | family
+
+pub data Section { kind: Kind, heading: Field, fields: List<Field> }
+
+pub fn Field.mistake(self, message: Str) -> Mistake { Mistake { line: @line, message } }
+
+// The value's parts between commas.
+pub fn Field.items(self) -> List<Str> {
+  items = @value.split(',').map(item => item.trim())
+  if items.has("") { fail @mistake("there's a comma too many") }
+  items
+}
+
+pub fn Section.optional(self, key: Str) -> Field? {
+  found = @fields.filter(field => field.key.equals_no_case_ascii(key))
+  if found.get(1) is some(second) {
+    fail second.mistake("\"{key}\" was already given on line {found[0].line}")
+  }
+
+  found.first()
+}
+
+pub fn Section.required(self, key: Str) -> Field {
+  @optional(key) else fail @heading.mistake("this {@kind.name} needs a line for \"{key}\"")
+}
+
+// Refuses any other key, so that a misspelled line isn't silently ignored.
+pub fn Section.allow_only(self, keys: [Str]) {
+  for field in @fields {
+    if not keys.any(key => field.key.equals_no_case_ascii(key)) {
+      fail field.mistake("expected one of {keys.join(", ")}, but found \"{field.key}\"")
+    }
+  }
+}
+
+// Evens out the spaces, and drops the invisible direction marks that come with a name pasted from
+// Arabic or Hebrew text, since nobody could find those to delete them.
+fn tidy(typed: Str) -> Text {
+  var visible = ""
+  for character in typed.chars {
+    is_direction_mark = character.is_unsafe_to_print() and unicode.is_default_ignorable(character)
+    if not is_direction_mark { visible.push_char(character) }
+  }
+
+  unicode.words(visible).join(" ")
+}
+
+// Returns none for a blank line or a comment.
+fn parse_line(bytes: [u8], line: Int) -> Field? {
+  typed = bytes.utf8() else fail Mistake { line, message: "the file has to be saved as UTF-8" }
+  text = tidy(typed)
+  if text.is_empty() or text.starts_with("#") { return none }
+
+  if text.char_list().any(character => character.is_unsafe_to_print()) {
+    fail Mistake { line, message: "there's a control character in this line" }
+  }
+
+  (key, some(value)) = text.cut(':') else fail Mistake { line, message: "expected \"key: value\"" }
+  if value.is_blank() {
+    fail Mistake { line, message: "there's nothing after the colon" }
+  }
+
+  Field { line, key: key.trim(), value: value.trim() }
+}
+
+pub fn parse(file: [u8]) -> List<Section> {
+  byte_order_mark: [u8] = [0xEF, 0xBB, 0xBF]
+
+  var sections = List<Section>()
+  for index, bytes in (file.strip_prefix(byte_order_mark) else file).split('\n').list() {
+    field = parse_line(bytes, index + 1) else continue
+    if Kind.from_name(field.key.lower_ascii()) is some(kind) {
+      sections.push(Section { kind, heading: field, fields: [] })
+    } else if sections.is_empty() {
+      fail field.mistake("expected a section, such as \"evening: Spring parent evening\"")
+    } else {
+      sections[sections.size - 1].fields.push(field)
+    }
+  }
+
+  sections
+}

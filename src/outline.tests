@@ -1,0 +1,38 @@
+test "groups lines into sections, whatever their spacing" {
+  file = "\u{FEFF}# Staff\r\nTeacher :  Ms\u{A0}Okafor \r\n\tfree: 17:00-18:00\r\n\r\nfamily: Diaz"
+  expect parse(file) == [
+    Section {
+      kind: :teacher,
+      heading: Field { line: 2, key: "Teacher", value: "Ms Okafor" },
+      fields: [Field { line: 3, key: "free", value: "17:00-18:00" }],
+    },
+    Section { kind: :family, heading: Field { line: 5, key: "family", value: "Diaz" }, fields: [] },
+  ]
+}
+
+test "a line that can't be read is named" {
+  expect parse("room: A1") fails Mistake { line: 1, .. }
+  expect parse("teacher: Bell\nroom A1") fails Mistake { line: 2, .. }
+  expect parse("teacher: Bell\n\nroom: ") fails Mistake { line: 3, .. }
+  expect parse("teacher: Bell\u{1B}[2J") fails Mistake { line: 1, .. }
+  expect parse(concat(["family: Mu", [0xF1], "oz"])) fails Mistake { line: 1, .. }
+}
+
+test "a field that's missing, repeated or unknown is a mistake" {
+  section = parse("teacher: Bell\nRoom: A1\nfree: none\nfree: none")[0]
+  expect section.required("room").value == "A1"
+  expect section.optional("minutes") is none
+  expect section.required("minutes") fails Mistake { line: 1, .. }
+  expect section.optional("free") fails Mistake { line: 4, .. }
+  expect section.allow_only(["room"]) fails Mistake { line: 3, .. }
+  section.allow_only(["room", "free"])
+}
+
+test "a list has no empty items" {
+  expect Field { line: 1, key: "to", value: "A1, Main hall" }.items() == ["A1", "Main hall"]
+  expect Field { line: 1, key: "to", value: "A1,, A2" }.items() fails Mistake { line: 1, .. }
+}
+
+test "a pasted name loses its direction marks" {
+  expect parse("family: \u{200F}حداد\u{200E}")[0].heading.value == "حداد"
+}

@@ -1,0 +1,39 @@
+// Everything that the office has entered about one evening.
+
+import ./clock { Minutes, Span }
+
+pub type RoomId = index of Evening.rooms
+pub type LanguageId = index of Evening.languages
+pub type TeacherId = index of Evening.teachers
+pub type InterpreterId = index of Evening.interpreters
+pub type FamilyId = index of Evening.families
+pub type RequestId = index of Evening.requests
+
+pub type Length = Minutes where it >= 1
+
+// `walks` has the time from this room to each room, including itself.
+pub data Room { name: Text, walks: List<Minutes> }
+
+// Each `free` lies within the evening's hours, is in order, and has a gap between its spans.
+pub data Teacher { name: Text, room: RoomId, meeting_length: Length, free: List<Span> }
+pub data Interpreter { name: Text, languages: List<LanguageId>, free: List<Span> }
+
+// A family is one household. It has a language only if it needs an interpreter.
+pub data Family { name: Text, language: LanguageId?, free: List<Span> }
+
+// A family's wish to see one teacher about one child.
+pub data Request { family: FamilyId, child: Text, teacher: TeacherId }
+
+pub data Evening {
+  title: Text,
+  hours: Span,
+  step: Length,         // Meetings start at multiples of this, counted from the start of the hours.
+  separation: Minutes,  // The least time between the visits of households that attend separately.
+  rooms: List<Room>,
+  languages: List<Text>,
+  teachers: List<Teacher>,
+  interpreters: List<Interpreter>,
+  families: List<Family>,
+  requests: List<Request>,
+  separate: List<(FamilyId, FamilyId)>,  // The pairs of households that attend separately.
+}

@@ -1,0 +1,243 @@
+// Turns the office's file into an Evening, or says which line is wrong. README.md has the format.
+
+import unicode
+import ./clock { Minutes, Span }
+import ./evening {
+  Evening, Family, FamilyId, Interpreter, LanguageId, Length, Request, Room, RoomId, Teacher,
+  TeacherId,
+}
+import ./outline { Field, Mistake, Section }
+
+const default_separation = 5
+
+// Numbers the names of one kind of thing in the order they were added, ignoring their case.
+type Names { noun: Text, typed: List<Text> = [], positions: Map<Text, Size> = Map() }
+
+fn Names.find_or_add(edit self, name: Str) -> Size {
+  position = @positions.get_or_insert(unicode.name_key(name), @typed.size)
+  if position == @typed.size { @typed.push(name) }
+  position
+}
+
+fn Names.find(self, name: Str, field: Field) -> Size {
+  @positions.get(unicode.name_key(name))
+    else fail field.mistake("there's no {@noun} called \"{name}\"")
+}
+
+// The sections' names, which have to differ, or two people would get the same sheet.
+fn names_of(noun: Str, sections: [Section]) -> Names {
+  var names = Names { noun }
+  for index, section in sections {
+    position = names.find_or_add(section.heading.value)
+    if position != index {
+      earlier = sections[position].heading
+      fail section.heading.mistake("{noun} \"{earlier.value}\" is already on line {earlier.line}")
+    }
+  }
+
+  names
+}
+
+fn read_minutes(field: Field) -> Minutes {
+  if field.value.parse_digits(10) is some(number) and Minutes.of(number) is some(minutes) {
+    return minutes
+  }
+
+  fail field.mistake("expected a number of minutes, up to {clock.minutes_per_day}")
+}
+
+fn read_length(field: Field) -> Length {
+  Length.of(read_minutes(field)) else fail field.mistake("this has to be at least 1 minute")
+}
+
+fn read_span(text: Str, field: Field) -> Span {
+  clock.parse_span(text)
+    else fail field.mistake("expected times such as 17:00-18:30, but found \"{text}\"")
+}
+
+fn read_free(section: Section, hours: Span) -> List<Span> {
+  field = section.optional("free") else return [hours]
+  if field.value.equals_no_case_ascii("none") { return [] }
+
+  var spans = List<Span>()
+  for item in field.items() {
+    span = read_span(item, field)
+
+    // This is most likely 5:00 typed for 17:00, which would otherwise lose the whole visit.
+    if not span.overlaps(hours) {
+      fail field.mistake("{span.text()} is outside the evening's hours, {hours.text()}")
+    }
+
+    spans.push(Span { start: max(span.start, hours.start), end: min(span.end, hours.end) })
+  }
+
+  clock.merge(spans)
+}
+
+// A name that goes in a list can't have a comma of its own.
+fn read_name(field: Field) -> Text {
+  if field.value.has(',') { fail field.mistake("this name can't have a comma in it") }
+  field.value
+}
+
+fn read_teacher(section: Section, hours: Span, usual_length: Length, edit rooms: Names) -> Teacher {
+  section.allow_only(["room", "free", "minutes"])
+  Teacher {
+    name: read_name(section.heading),
+    room: RoomId(rooms.find_or_add(read_name(section.required("room")))),
+    meeting_length: if section.optional("minutes") is some(field) {
+      read_length(field)
+    } else {
+      usual_length
+    },
+    free: read_free(section, hours),
+  }
+}
+
+fn read_interpreter(section: Section, hours: Span, edit languages: Names) -> Interpreter {
+  section.allow_only(["speaks", "free"])
+  speaks = section.required("speaks")
+  Interpreter {
+    name: section.heading.value,
+    languages: speaks.items().map(name => LanguageId(languages.find_or_add(name))),
+    free: read_free(section, hours),
+  }
+}
+
+// Returns the child's name, if this is a line such as "Linh sees: Ms Okafor".
+fn child_named_by(field: Field) -> Str? {
+  (child, some(verb)) = field.key.cut_last(' ') else return none
+  if verb.equals_no_case_ascii("sees") { child } else { none }
+}
+
+fn read_family(section: Section, hours: Span, edit languages: Names) -> Family {
+  details = section.fields.filter(field => child_named_by(field) is none)
+  Section { ..section, fields: details }.allow_only([
+    "free", "language", "apart from", "CHILD sees",
+  ])
+  language = section.optional("language").map(field => read_name(field))
+  Family {
+    name: read_name(section.heading),
+    language: language.map(name => LanguageId(languages.find_or_add(name))),
+    free: read_free(section, hours),
+  }
+}
+
+fn read_requests(section: Section, family: FamilyId, teachers: Names) -> List<Request> {
+  var requests = List<Request>(), asked = Set<(Text, TeacherId)>()
+  for field in section.fields {
+    child = child_named_by(field) else continue
+    for name in field.items() {
+      teacher = TeacherId(teachers.find(name, field))
+      if not asked.add((unicode.name_key(child), teacher)) {
+        fail field.mistake("{child} already has a request for {name}")
+      }
+
+      requests.push(Request { family, child, teacher })
+    }
+  }
+
+  // If a "family:" line were followed by nothing, its requests were probably left out by mistake.
+  if requests.is_empty() {
+    fail section.heading.mistake("this family needs a line such as \"Linh sees: Ms Okafor\"")
+  }
+
+  requests
+}
+
+fn read_separate(
+  section: Section,
+  family: FamilyId,
+  families: Names,
+) -> List<(FamilyId, FamilyId)> {
+  field = section.optional("apart from") else return []
+  others = field.items().map(name => FamilyId(families.find(name, field)))
+  if others.has(family) { fail field.mistake("a family can't be apart from itself") }
+  others.map(other => (family, other))
+}
+
+// Each "walk" section gives the time, both ways, between its "from" rooms and its "to" rooms.
+fn read_rooms(names: Names, usual_walk: Minutes, sections: [Section]) -> List<Room> {
+  var given = Map<(Size, Size), Minutes>()
+  for section in sections {
+    section.allow_only(["from", "to"])
+    minutes = read_minutes(section.heading)
+    from = section.required("from")
+    to = section.required("to")
+    origins = from.items().map(name => names.find(name, from))
+    destinations = to.items().map(name => names.find(name, to))
+    for a in origins {
+      for b in destinations {
+        if a != b and given.get_or_insert((min(a, b), max(a, b)), minutes) != minutes {
+          walk = "the walk from {names.typed[a]} to {names.typed[b]}"
+          fail section.heading.mistake("{walk} was already given a different time")
+        }
+      }
+    }
+  }
+
+  count = names.typed.size
+  List.filled_by(count, a => Room {
+    name: names.typed[a],
+    walks: List.filled_by(count, b => {
+      if a == b { 0 } else { given.get((min(a, b), max(a, b))) else usual_walk }
+    }),
+  })
+}
+
+fn only_evening(sections: [Section]) -> Section {
+  found = sections.filter(section => section.kind is :evening)
+  if found.get(1) is some(second) {
+    fail second.heading.mistake("a file can have only one evening")
+  }
+
+  found.first() else fail Mistake { line: 1, message: "the file has no \"evening:\" section" }
+}
+
+pub fn read_evening(file: [u8]) -> Evening {
+  sections = outline.parse(file)
+  settings = only_evening(sections)
+  settings.allow_only(["hours", "minutes", "walking", "step", "separation"])
+  hours_field = settings.required("hours")
+  hours = read_span(hours_field.value, hours_field)
+  usual_length = read_length(settings.required("minutes"))
+  usual_walk = read_minutes(settings.required("walking"))
+  step = settings.optional("step").map(field => read_length(field)) else 1
+  separation =
+    settings.optional("separation").map(field => read_minutes(field)) else default_separation
+
+  teacher_sections = sections.filter(section => section.kind is :teacher)
+  teacher_names = names_of("teacher", teacher_sections)
+  var room_names = Names { noun: "teacher's room" }
+  teachers = teacher_sections.map(each => read_teacher(each, hours, usual_length, edit room_names))
+  rooms = read_rooms(room_names, usual_walk, sections.filter(section => section.kind is :walk))
+
+  interpreter_sections = sections.filter(section => section.kind is :interpreter)
+  _ = names_of("interpreter", interpreter_sections)
+  var languages = Names { noun: "language" }
+  interpreters = interpreter_sections.map(each => read_interpreter(each, hours, edit languages))
+
+  family_sections = sections.filter(section => section.kind is :family)
+  family_names = names_of("family", family_sections)
+  var families = List<Family>(), requests = List<Request>()
+  var separate = List<(FamilyId, FamilyId)>()
+  for index, section in family_sections {
+    families.push(read_family(section, hours, edit languages))
+    requests.append(read_requests(section, FamilyId(index), teacher_names))
+    separate.append(read_separate(section, FamilyId(index), family_names))
+  }
+
+  Evening {
+    title: settings.heading.value,
+    hours,
+    step,
+    separation,
+    rooms,
+    languages: languages.typed,
+    teachers,
+    interpreters,
+    families,
+    requests,
+    separate,
+  }
+}

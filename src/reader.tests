@@ -1,0 +1,118 @@
+// The first five lines of each file below.
+const settings = "evening: Spring\nhours: 17:00-19:00\nminutes: 10\nwalking: 3\n\n"
+
+const staff = """
+  teacher: Ms Okafor
+    room: A1
+  teacher: Mr Bell
+    room: Gym
+    minutes: 15
+    free: 18:00-20:00, 17:00-17:20, 17:20-17:30
+  teacher: Dr Sato
+    room: A2
+    free: none
+
+  """
+
+fn span(text: Str) -> Span { clock.parse_span(text) else panic("not a span") }
+
+test "reads teachers, with their free times joined and cut to the evening" {
+  read = read_evening(settings + staff)
+  expect (read.title, read.hours, read.step, read.separation)
+    == ("Spring", span("17:00-19:00"), 1, 5)
+  expect read.teachers == [
+    Teacher { name: "Ms Okafor", room: RoomId(0), meeting_length: 10, free: [read.hours] },
+    Teacher {
+      name: "Mr Bell",
+      room: RoomId(1),
+      meeting_length: 15,
+      free: [span("17:00-17:30"), span("18:00-19:00")],
+    },
+    Teacher { name: "Dr Sato", room: RoomId(2), meeting_length: 10, free: [] },
+  ]
+}
+
+test "reads the optional settings" {
+  read = read_evening(settings + "step: 5\nseparation: 0")
+  expect (read.step, read.separation) == (5, 0)
+}
+
+test "a walk holds both ways, and other rooms are the usual walk apart" {
+  read = read_evening(settings + "walk: 1\nfrom: A1, A2\nto: a2, a1\n" + staff)
+  expect read.rooms == [
+    Room { name: "A1", walks: [0, 3, 1] },
+    Room { name: "Gym", walks: [3, 0, 3] },
+    Room { name: "A2", walks: [1, 3, 0] },
+  ]
+
+  one_way = read_evening(settings + "walk: 7\nfrom: Gym\nto: A1\n" + staff)
+  expect one_way.rooms.map(room => room.walks) == [[0, 7, 3], [7, 0, 3], [3, 3, 0]]
+}
+
+test "reads families, their requests and their needs" {
+  people = """
+    family: Haddad
+      language: arabic
+      apart from: DIAZ
+      Nour sees: ms okafor, Mr Bell
+      Sami Jr sees: Ms Okafor
+    family: Diaz
+      free: 18:00-18:30
+      Ana sees: Dr Sato
+    interpreter: Amal
+      speaks: French, Arabic
+    """
+  read = read_evening(settings + staff + people)
+  expect read.languages == ["French", "Arabic"]
+  expect read.interpreters
+    == [Interpreter { name: "Amal", languages: [LanguageId(0), LanguageId(1)], free: [read.hours] }]
+  expect read.families == [
+    Family { name: "Haddad", language: LanguageId(1), free: [read.hours] },
+    Family { name: "Diaz", language: none, free: [span("18:00-18:30")] },
+  ]
+  expect read.requests == [
+    Request { family: FamilyId(0), child: "Nour", teacher: TeacherId(0) },
+    Request { family: FamilyId(0), child: "Nour", teacher: TeacherId(1) },
+    Request { family: FamilyId(0), child: "Sami Jr", teacher: TeacherId(0) },
+    Request { family: FamilyId(1), child: "Ana", teacher: TeacherId(2) },
+  ]
+  expect read.separate == [(FamilyId(0), FamilyId(1))]
+}
+
+// The lines go between the settings and the staff, so the first of them is line 6.
+fn mistake_in(lines: Str) -> Text {
+  _ = read_evening("{settings}{lines}\n{staff}") catch e { return "{e.line}: {e.message}" }
+  "accepted"
+}
+
+test "mistakes in the settings, rooms and staff" {
+  expect read_evening("") fails Mistake { line: 1, message: `the file has no "evening:" section` }
+  expect mistake_in("evening: Again") == "6: a file can have only one evening"
+  expect mistake_in("step: 0") == "6: this has to be at least 1 minute"
+  expect mistake_in("separation: {each("-1", "1441", "ten", "99999999999999999999")}")
+    == "6: expected a number of minutes, up to 1440"
+  expect mistake_in("teacher: MR BELL\nroom: A1") == `10: teacher "MR BELL" is already on line 6`
+  expect mistake_in("teacher: Cole, J\nroom: A1") == "6: this name can't have a comma in it"
+  expect mistake_in("teacher: Cole") == `6: this teacher needs a line for "room"`
+  expect mistake_in("walk: 2\nfrom: A1\nto: A9") == `8: there's no teacher's room called "A9"`
+  expect mistake_in("walk: 2\nfrom: A1\nto: A2\nwalk: 4\nfrom: A2\nto: A1")
+    == "9: the walk from A2 to A1 was already given a different time"
+}
+
+test "mistakes in a family" {
+  diaz = "family: Diaz\nAna sees: Mr Bell\n"
+  expect mistake_in(diaz) == "accepted"
+  expect mistake_in(diaz + diaz) == `8: family "Diaz" is already on line 6`
+  expect mistake_in("family: Diaz") == `6: this family needs a line such as "Linh sees: Ms Okafor"`
+  expect mistake_in(diaz + "Leo sees: Mr Bel") == `8: there's no teacher called "Mr Bel"`
+  expect mistake_in(diaz + "ana sees: Mr Bell") == "8: ana already has a request for Mr Bell"
+  expect mistake_in(diaz + "apart from: Dias") == `8: there's no family called "Dias"`
+  expect mistake_in(diaz + "apart from: Diaz") == "8: a family can't be apart from itself"
+  expect mistake_in(diaz + "apart: Cole")
+    == `8: expected one of free, language, apart from, CHILD sees, but found "apart"`
+  expect mistake_in(diaz + "free: 5-6") == `8: expected times such as 17:00-18:30, but found "5-6"`
+  expect mistake_in(diaz + "free: 5:00-6:00")
+    == "8: 05:00-06:00 is outside the evening's hours, 17:00-19:00"
+}
+
+test "no line makes the reader panic" (line: Text) { _ = mistake_in(line) }

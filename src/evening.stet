@@ -37,3 +37,16 @@ pub data Evening {
   requests: List<Request>,
   separate: List<(FamilyId, FamilyId)>,  // The pairs of households that attend separately.
 }
+
+// A request that has been given a time. It repeats who is meeting and where, since the search
+// reads those far too often to look them up.
+pub data Appointment {
+  request: RequestId,
+  family: FamilyId,
+  teacher: TeacherId,
+  room: RoomId,
+  interpreter: InterpreterId?,
+  time: Span,
+}
+
+pub fn Evening.walk(self, from: RoomId, to: RoomId) -> Minutes { @rooms[from].walks[Int(to)] }

@@ -54,3 +54,30 @@ pub fn merge(spans: [Span]) -> List<Span> {
 
   merged
 }
+
+// The parts of the spans that are also in `others`. Both lists have to be in order.
+pub fn intersect(spans: [Span], others: [Span]) -> List<Span> {
+  var common = List<Span>()
+  for span in spans {
+    for other in others {
+      if span.overlaps(other) {
+        common.push(Span { start: max(span.start, other.start), end: min(span.end, other.end) })
+      }
+    }
+  }
+
+  common
+}
+
+// Takes the time from `start` to `end` out of the spans. Those two may lie outside the day.
+pub fn take_out(edit spans: List<Span>, start: Int, end: Int) {
+  for at in reverse 0..spans.size {
+    span = spans[at]
+    if span.end <= start { break }
+    if end <= span.start { continue }
+
+    _ = spans.remove(at)
+    if end < span.end { spans.insert(at, Span { start: end, end: span.end }) }
+    if span.start < start { spans.insert(at, Span { start: span.start, end: start }) }
+  }
+}

@@ -34,3 +34,18 @@ test "merging keeps the same minutes, in order and with a gap between spans" (sp
 
   for at in 1..merged.size { expect merged[at - 1].end < merged[at].start }
 }
+
+test "intersecting and taking out agree with a look at each minute" (
+  ours: List<Span>,
+  theirs: List<Span>,
+  busy: Span,
+) {
+  var left = intersect(merge(ours), merge(theirs))
+  take_out(edit left, busy.start, busy.end)
+  for minute in 0..minutes_per_day {
+    is_common = has_minute(ours, minute) and has_minute(theirs, minute)
+    expect has_minute(left, minute) == (is_common and not has_minute([busy], minute))
+  }
+
+  expect left == merge(left)
+}

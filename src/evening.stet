@@ -1,6 +1,6 @@
 // Everything that the office has entered about one evening.
 
-import ./clock { Minutes, Span }
+import ./clock { Minutes, Span, Time }
 
 pub type RoomId = index of Evening.rooms
 pub type LanguageId = index of Evening.languages
@@ -50,3 +50,27 @@ pub data Appointment {
 }
 
 pub fn Evening.walk(self, from: RoomId, to: RoomId) -> Minutes { @rooms[from].walks[Int(to)] }
+
+pub fn Evening.step_at_or_before(self, time: Int) -> Int {
+  time - (time - @hours.start).floor_mod(@step)
+}
+
+pub fn Evening.step_at_or_after(self, time: Int) -> Int { @step_at_or_before(time + @step - 1) }
+
+pub fn Evening.appointment(
+  self,
+  id: RequestId,
+  start: Time,
+  interpreter: InterpreterId?,
+) -> Appointment {
+  request = @requests[id]
+  teacher = @teachers[request.teacher]
+  Appointment {
+    request: id,
+    family: request.family,
+    teacher: request.teacher,
+    room: teacher.room,
+    interpreter,
+    time: Span { start, end: start + teacher.meeting_length },
+  }
+}

@@ -1,0 +1,75 @@
+// Small, crowded evenings for tests, and a slow way to find where a request would fit.
+
+import random { Rng }
+import ./clock
+import ./evening { Appointment, Evening, InterpreterId, RequestId }
+import ./reader
+import ./schedule { Schedule }
+
+const languages = ["Arabic", "Polish", "Somali"]
+
+fn random_free(edit rng: Rng, opens: Int) -> Text {
+  if rng.chance(0.5) { return "" }
+  if rng.chance(0.1) { return "free: none\n" }
+  spans = List.filled_by(rng.between(1, 2), _ => {
+    start = opens + rng.below(40)
+    "{clock.time_text(start)}-{clock.time_text(min(start + rng.between(5, 50), 1440))}"
+  })
+
+  "free: {spans.join(", ")}\n"
+}
+
+// An hour, which may be at either end of the day. Some walks are longer than a way round through
+// another room, some teachers share a room, and nobody speaks the last language.
+pub fn random_file(seed: Int) -> Text {
+  var rng = random.new(seed)
+  opens = [0, 1021, 1380][rng.below(3)]
+  var file = "evening: Sample\nhours: {clock.time_text(opens)}-{clock.time_text(opens + 60)}\n"
+  file += "minutes: 10\nwalking: {rng.below(4)}\nseparation: {rng.below(8)}\n"
+  file += "step: {[1, 1, 3, 5][rng.below(4)]}\n"
+  file += "walk: {rng.below(25)}\nfrom: R0\nto: R2\n"
+  for teacher in 0..4 {
+    file += "teacher: T{teacher}\nroom: R{teacher % 3}\n" + random_free(edit rng, opens)
+    if rng.chance(0.3) { file += "minutes: {rng.between(1, 15)}\n" }
+  }
+
+  for interpreter in 0..rng.below(4) {
+    file += "interpreter: I{interpreter}\nspeaks: {languages[..rng.between(1, 2)].join(", ")}\n"
+    file += random_free(edit rng, opens)
+  }
+
+  for family in 0..rng.between(1, 6) {
+    file += "family: F{family}\n" + random_free(edit rng, opens)
+    if rng.chance(0.4) { file += "language: {languages[rng.below(3)]}\n" }
+    if family > 0 and rng.chance(0.4) { file += "apart from: F{rng.below(family)}\n" }
+    for child in 0..rng.between(1, 2) {
+      teachers = rng.sample(["T0", "T1", "T2", "T3"], rng.between(1, 3))
+      file += "C{child} sees: {teachers.join(", ")}\n"
+    }
+  }
+
+  file
+}
+
+pub fn random_evening(seed: Int) -> Evening { reader.read_evening(random_file(seed)) }
+
+// Tries each start with each interpreter, and asks the proved check whether it could be added.
+pub fn possible_meetings(
+  evening: Evening,
+  booked: [Appointment],
+  id: RequestId,
+) -> List<Appointment> {
+  var helpers: List<InterpreterId?> = [none]
+  for helper: InterpreterId, _ in evening.interpreters { helpers.push(helper) }
+
+  length = evening.teachers[evening.requests[id].teacher].meeting_length
+  var possible = List<Appointment>()
+  for helper in helpers {
+    for start in evening.hours.start..=evening.hours.end - length by evening.step {
+      meeting = evening.appointment(id, start, helper)
+      if Schedule.approve(evening, [meeting] + booked) is not none { possible.push(meeting) }
+    }
+  }
+
+  possible
+}

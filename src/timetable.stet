@@ -1,0 +1,142 @@
+// The bookings that the search is working on, and the times that they leave open.
+
+import ./clock { Minutes, Span, Time }
+import ./evening { Appointment, Evening, FamilyId, InterpreterId, RequestId, RoomId, TeacherId }
+
+// One person's appointments, in order of time.
+pub type Diary = List<Appointment>
+
+pub type Timetable {
+  pub readonly evening: read Evening,
+  pub readonly requests_of: SideTable<FamilyId, List<RequestId>>,
+  pub readonly apart_from: SideTable<FamilyId, List<FamilyId>>,
+  pub readonly families: SideTable<FamilyId, Diary>,
+  pub readonly teachers: SideTable<TeacherId, Diary>,
+  pub readonly interpreters: SideTable<InterpreterId, Diary>,
+}
+
+// A meeting could start at `first`, at `last` or at any of the evening's steps between them.
+pub data Opening { first: Time, last: Time, interpreter: InterpreterId? }
+
+pub fn Timetable.new(evening: Evening) -> Timetable {
+  var requests_of = SideTable<FamilyId, List<RequestId>>.filled(evening.families, [])
+  for id: RequestId, request in evening.requests { requests_of[request.family].push(id) }
+
+  var apart_from = SideTable<FamilyId, List<FamilyId>>.filled(evening.families, [])
+  for (one, other) in evening.separate {
+    apart_from[one].push_unique(other)
+    apart_from[other].push_unique(one)
+  }
+
+  Timetable {
+    evening,
+    requests_of,
+    apart_from,
+    families: SideTable<FamilyId, Diary>.filled(evening.families, []),
+    teachers: SideTable<TeacherId, Diary>.filled(evening.teachers, []),
+    interpreters: SideTable<InterpreterId, Diary>.filled(evening.interpreters, []),
+  }
+}
+
+fn write_in(edit diary: Diary, meeting: Appointment) {
+  diary.insert(diary.partition_point(other => other.time.start < meeting.time.start), meeting)
+}
+
+fn strike_out(edit diary: Diary, meeting: Appointment) {
+  diary.retain(other => other.request != meeting.request)
+}
+
+// The meeting has to be in one of its request's openings.
+pub fn Timetable.book(edit self, meeting: Appointment) {
+  write_in(edit @families[meeting.family], meeting)
+  write_in(edit @teachers[meeting.teacher], meeting)
+  if meeting.interpreter is some(id) { write_in(edit @interpreters[id], meeting) }
+}
+
+pub fn Timetable.cancel_visit(edit self, family: FamilyId) {
+  while @families[family].pop() is some(meeting) {
+    strike_out(edit @teachers[meeting.teacher], meeting)
+    if meeting.interpreter is some(id) { strike_out(edit @interpreters[id], meeting) }
+  }
+}
+
+pub fn Timetable.appointments(self) -> List<Appointment> {
+  @families.items.flat_map(diary => diary)
+}
+
+pub fn Timetable.unbooked(self, family: FamilyId) -> List<RequestId> {
+  @requests_of[family].filter(id => not @families[family].any(meeting => meeting.request == id))
+}
+
+// From the start of the first meeting to the end of the last.
+pub fn stay(diary: [Appointment]) -> Span? {
+  Span { start: (try diary.first()).time.start, end: (try diary.last()).time.end }
+}
+
+// The part of a stay that isn't spent in meetings. Walking counts, or else the search could shorten
+// a wait by sending the family the long way round.
+pub fn wait(diary: [Appointment]) -> Minutes {
+  (stay(diary) else return 0).minutes() - diary.sum(meeting => meeting.time.minutes())
+}
+
+// The parts of the evening between the visits of the households that this one is kept apart from.
+// Its own visit has to be all in one part, so once that has begun, only that part is returned.
+pub fn Timetable.stretches(self, family: FamilyId) -> List<Span> {
+  var stretches: List<Span> = [@evening.hours]
+  for other in @apart_from[family] {
+    theirs = stay(@families[other]) else continue
+    margin = @evening.separation
+    clock.take_out(edit stretches, theirs.start - margin, theirs.end + margin)
+  }
+
+  if stay(@families[family]) is some(ours) { stretches.retain(stretch => stretch.covers(ours)) }
+  stretches
+}
+
+// Takes out the times when someone with this diary is in a meeting, or walking to or from `room`.
+fn Timetable.take_out_diary(self, edit spans: List<Span>, diary: [Appointment], room: RoomId) {
+  for meeting in diary {
+    leave_by = meeting.time.start - @evening.walk(room, meeting.room)
+    back_at = meeting.time.end + @evening.walk(meeting.room, room)
+    clock.take_out(edit spans, leave_by, back_at)
+  }
+}
+
+// The times when the teacher is free and has no meeting.
+pub fn Timetable.gaps(self, teacher: TeacherId) -> List<Span> {
+  var gaps = copy @evening.teachers[teacher].free
+  for meeting in @teachers[teacher] {
+    clock.take_out(edit gaps, meeting.time.start, meeting.time.end)
+  }
+
+  gaps
+}
+
+// Every way to book the request within `allowed`, which has to be inside the family's stretches.
+pub fn Timetable.openings(self, id: RequestId, allowed: [Span]) -> List<Opening> {
+  request = @evening.requests[id]
+  family = @evening.families[request.family]
+  teacher = @evening.teachers[request.teacher]
+  var shared = clock.intersect(@gaps(request.teacher), clock.intersect(family.free, allowed))
+  @take_out_diary(edit shared, @families[request.family], teacher.room)
+
+  language = family.language
+    else return shared.filter_map(span => opening_in(@evening, span, teacher.meeting_length, none))
+  var openings = List<Opening>()
+  for helper: InterpreterId, interpreter in @evening.interpreters {
+    if not interpreter.languages.has(language) { continue }
+    var spans = clock.intersect(shared, interpreter.free)
+    @take_out_diary(edit spans, @interpreters[helper], teacher.room)
+    for span in spans {
+      openings.push(opening_in(@evening, span, teacher.meeting_length, helper) else continue)
+    }
+  }
+
+  openings
+}
+
+fn opening_in(evening: Evening, span: Span, length: Int, interpreter: InterpreterId?) -> Opening? {
+  first = evening.step_at_or_after(span.start)
+  last = evening.step_at_or_before(span.end - length)
+  if first <= last { Opening { first, last, interpreter } } else { none }
+}

@@ -73,3 +73,30 @@ pub fn possible_meetings(
 
   possible
 }
+
+// An evening from 17:00 to 19:00, with meetings of 10 minutes and walks of 2. Teachers A, B and C
+// have rooms of the same names, and are free all evening unless `free` says otherwise.
+pub fn small_evening(lines: Str, free: [(Str, Str)] = []) -> Evening {
+  var file = "evening: Sample\nhours: 17:00-19:00\nminutes: 10\nwalking: 2\n{lines}\n"
+  for name in ["A", "B", "C"] {
+    file += "teacher: {name}\nroom: {name}\n"
+    for (teacher, times) in free {
+      if teacher == name { file += "free: {times}\n" }
+    }
+  }
+
+  reader.read_evening(file)
+}
+
+// Each family's meetings, as in "17:00 A, 17:12 B".
+pub fn visits_text(evening: Evening, booked: [Appointment]) -> List<Text> {
+  List.filled_by(evening.families.size, family => {
+    booked
+      .filter(meeting => Int(meeting.family) == family)
+      .map(meeting => {
+        helper = meeting.interpreter.map(id => " with {evening.interpreters[id].name}") else ""
+        "{clock.time_text(meeting.time.start)} {evening.teachers[meeting.teacher].name}{helper}"
+      })
+      .join(", ")
+  })
+}

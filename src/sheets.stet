@@ -1,0 +1,103 @@
+// The sheets that the office prints. Each is a text that ends with a newline.
+
+import unicode
+import ./evening { Appointment, Evening, FamilyId, InterpreterId, TeacherId }
+import ./schedule { Schedule }
+
+// The columns that a sheet's table of meetings can have.
+table Column  | heading: Str {
+  time        | "Time"
+  room        | "Room"
+  teacher     | "Teacher"
+  child       | "Child"
+  family      | "Family"
+  interpreter | "Interpreter"
+  language    | "Language"
+  walk        | "Then"
+}
+
+fn cell(evening: Evening, column: Column, meeting: Appointment, next: Appointment?) -> Text {
+  match column {
+    :time => meeting.time.text()
+    :room => evening.rooms[meeting.room].name
+    :teacher => evening.teachers[meeting.teacher].name
+    :child => evening.requests[meeting.request].child
+    :family => evening.families[meeting.family].name
+    :interpreter => evening.interpreters[meeting.interpreter else return ""].name
+    :language => evening.languages[evening.families[meeting.family].language else return ""]
+    :walk => {
+      minutes = evening.walk(meeting.room, (next else return "").room)
+      if minutes == 0 { "" } else { "{minutes} min walk" }
+    }
+  }
+}
+
+// Leaves out a column that would be empty.
+fn meetings_table(evening: Evening, columns: [Column], meetings: [Appointment]) -> Text {
+  if meetings.is_empty() { return "No meetings are booked.\n" }
+
+  var rows = List.filled(meetings.size + 1, List<Text>())
+  for column in columns {
+    cells =
+      List.filled_by(meetings.size, at => cell(evening, column, meetings[at], meetings.get(at + 1)))
+    if cells.all(text => text.is_empty()) { continue }
+    rows[0].push(column.heading)
+    for at, text in cells { rows[at + 1].push(text) }
+  }
+
+  unicode.format_table(rows, [])
+}
+
+fn sheet(evening: Evening, heading: Str, body: Str) -> Text {
+  width = max(unicode.display_width(heading), unicode.display_width(evening.title))
+  "{evening.title}\n{heading}\n{"=".repeat(width)}\n{body}"
+}
+
+fn meetings_where(schedule: Schedule, is_wanted: fn(Appointment) -> Bool) -> List<Appointment> {
+  schedule.appointments.filter(is_wanted).sorted_by(meeting => meeting.time.start)
+}
+
+// A slip goes home, so it says nothing about any other household.
+fn family_slip(schedule: Schedule, family: FamilyId) -> Text {
+  evening = schedule.evening
+  meetings = meetings_where(schedule, meeting => meeting.family == family)
+  var body =
+    meetings_table(evening, [:time, :room, :teacher, :child, :interpreter, :walk], meetings)
+  for id in schedule.unmet {
+    request = evening.requests[id]
+    if request.family == family {
+      body += "Needs another day: {evening.teachers[request.teacher].name}, for {request.child}\n"
+    }
+  }
+
+  sheet(evening, "Family slip: {evening.families[family].name}", body)
+}
+
+fn door_list(schedule: Schedule, id: TeacherId) -> Text {
+  evening = schedule.evening
+  teacher = evening.teachers[id]
+  meetings = meetings_where(schedule, meeting => meeting.teacher == id)
+  body = meetings_table(evening, [:time, :child, :family, :interpreter], meetings)
+  sheet(evening, "Door list: {teacher.name}, {evening.rooms[teacher.room].name}", body)
+}
+
+fn interpreter_schedule(schedule: Schedule, id: InterpreterId) -> Text {
+  evening = schedule.evening
+  meetings = meetings_where(schedule, meeting => meeting.interpreter == id)
+  body =
+    meetings_table(evening, [:time, :room, :teacher, :family, :child, :language, :walk], meetings)
+  sheet(evening, "Interpreter schedule: {evening.interpreters[id].name}", body)
+}
+
+pub fn family_slips(schedule: Schedule) -> List<Text> {
+  List.filled_by(schedule.evening.families.size, at => family_slip(schedule, FamilyId(at)))
+}
+
+pub fn door_lists(schedule: Schedule) -> List<Text> {
+  List.filled_by(schedule.evening.teachers.size, at => door_list(schedule, TeacherId(at)))
+}
+
+pub fn interpreter_schedules(schedule: Schedule) -> List<Text> {
+  count = schedule.evening.interpreters.size
+  List.filled_by(count, at => interpreter_schedule(schedule, InterpreterId(at)))
+}

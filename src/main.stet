@@ -15,7 +15,7 @@ data Options {
 
 Options is cli.Cli { file as "FILE", only as "--only" }
 
-type Part = slips | doors | interpreters
+type Part = summary | unmet | slips | doors | interpreters
 
 const mistake_in_file: u8 = 1
 const unreadable_file: u8 = 2
@@ -23,6 +23,8 @@ const lost_output: u8 = 3
 
 fn sheets_of(schedule: Schedule, part: Part) -> List<Text> {
   match part {
+    :summary => [sheets.summary(schedule)]
+    :unmet => [sheets.unmet_list(schedule)]
     :slips => sheets.family_slips(schedule)
     :doors => sheets.door_lists(schedule)
     :interpreters => sheets.interpreter_schedules(schedule)

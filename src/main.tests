@@ -12,6 +12,9 @@ const one_family = """
     Ana sees: Bell
   """
 
+const summary = "Spring\nSummary\n=======\nRequests booked: 1 of 1\nFamilies coming: 1 of 1\n"
+const unmet = "Spring\nRequests that need another day\n==============================\nNone.\n"
+
 const slip = """
   Spring
   Family slip: Diaz
@@ -37,7 +40,7 @@ fn with_tool(scene: fn()) {
 
 test "prints every sheet, or one kind" with scenarios {
   with_tool(() => {
-    all = [slip, door_list]
+    all = [summary, unmet, slip, door_list]
     expect run_command("in") == CommandResult { stdout: all.join("\n") }
     expect run_command("in --pages") == CommandResult { stdout: all.join("\u{C}") }
     expect run_command("in --only doors") == CommandResult { stdout: door_list }

@@ -2,7 +2,9 @@
 
 import unicode
 import ./evening { Appointment, Evening, FamilyId, InterpreterId, TeacherId }
+import ./reasons
 import ./schedule { Schedule }
+import ./timetable
 
 // The columns that a sheet's table of meetings can have.
 table Column  | heading: Str {
@@ -100,4 +102,40 @@ pub fn door_lists(schedule: Schedule) -> List<Text> {
 pub fn interpreter_schedules(schedule: Schedule) -> List<Text> {
   count = schedule.evening.interpreters.size
   List.filled_by(count, at => interpreter_schedule(schedule, InterpreterId(at)))
+}
+
+// For the office, which has to arrange these meetings.
+pub fn unmet_list(schedule: Schedule) -> Text {
+  evening = schedule.evening
+  var rows: List<List<Text>> = [["Family", "Child", "Teacher", "Interpreter for", "Why"]]
+  for (id, reason) in reasons.explain_unmet(schedule) {
+    request = evening.requests[id]
+    family = evening.families[request.family]
+    language = family.language.map(language => evening.languages[language]) else ""
+    teacher = evening.teachers[request.teacher]
+    rows.push([family.name, request.child, teacher.name, language, reason.text])
+  }
+
+  body = if schedule.unmet.is_empty() { "None.\n" } else { unicode.format_table(rows, []) }
+  sheet(evening, "Requests that need another day", body)
+}
+
+// For the office, to judge the schedule before it hands anything out.
+pub fn summary(schedule: Schedule) -> Text {
+  evening = schedule.evening
+  var waits = List<(Int, Str)>()
+  for id: FamilyId, family in evening.families {
+    visit = meetings_where(schedule, meeting => meeting.family == id)
+    if not visit.is_empty() { waits.push((timetable.wait(visit), family.name)) }
+  }
+
+  var body = "Requests booked: {schedule.appointments.size} of {evening.requests.size}\n"
+  body += "Families coming: {waits.size} of {evening.families.size}\n"
+  if waits.max_by(((wait, _)) => wait) is some((longest, name)) and longest > 0 {
+    average = F64(waits.sum(((wait, _)) => wait)) / F64(waits.size)
+    body += "Average wait, with walking: {average.to_fixed(1)} min\n"
+    body += "Longest wait, with walking: {longest} min ({name})\n"
+  }
+
+  sheet(evening, "Summary", body)
 }

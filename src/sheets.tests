@@ -66,3 +66,27 @@ test "an interpreter's schedule says where to go and what to speak" {
     """
   expect schedules[1].ends_with("No meetings are booked.\n")
 }
+
+test "the office gets the unmet requests, each with its reason" {
+  expect unmet_list(sample()) == """
+    Sample
+    Requests that need another day
+    ==============================
+    Family  Child  Teacher  Interpreter for  Why
+    Haddad  Nour   C        Arabic           the teacher and the family have no time in common
+
+    """
+}
+
+test "the summary counts the bookings and the waits" {
+  expect summary(sample()) == """
+    Sample
+    Summary
+    =======
+    Requests booked: 3 of 4
+    Families coming: 2 of 2
+    Average wait, with walking: 1.0 min
+    Longest wait, with walking: 2 min (Haddad)
+
+    """
+}

@@ -1,7 +1,9 @@
 // The bookings that the search is working on, and the times that they leave open.
 
 import ./clock { Minutes, Span, Time }
-import ./evening { Appointment, Evening, FamilyId, InterpreterId, RequestId, RoomId, TeacherId }
+import ./evening {
+  Appointment, Evening, FamilyId, InterpreterId, Request, RequestId, RoomId, TeacherId,
+}
 
 // One person's appointments, in order of time.
 pub type Diary = List<Appointment>
@@ -112,15 +114,21 @@ pub fn Timetable.gaps(self, teacher: TeacherId) -> List<Span> {
   gaps
 }
 
-// Every way to book the request within `allowed`, which has to be inside the family's stretches.
+// The times within `allowed` when the teacher and the family could both be in the teacher's room.
+pub fn Timetable.shared_times(self, request: Request, allowed: [Span]) -> List<Span> {
+  family_times = clock.intersect(@evening.families[request.family].free, allowed)
+  var shared = clock.intersect(@gaps(request.teacher), family_times)
+  @take_out_diary(edit shared, @families[request.family], @evening.teachers[request.teacher].room)
+  shared
+}
+
+// Every way to book the request within `allowed`. To keep households apart, that has to be one or
+// more of the family's stretches.
 pub fn Timetable.openings(self, id: RequestId, allowed: [Span]) -> List<Opening> {
   request = @evening.requests[id]
-  family = @evening.families[request.family]
   teacher = @evening.teachers[request.teacher]
-  var shared = clock.intersect(@gaps(request.teacher), clock.intersect(family.free, allowed))
-  @take_out_diary(edit shared, @families[request.family], teacher.room)
-
-  language = family.language
+  shared = @shared_times(request, allowed)
+  language = @evening.families[request.family].language
     else return shared.filter_map(span => opening_in(@evening, span, teacher.meeting_length, none))
   var openings = List<Opening>()
   for helper: InterpreterId, interpreter in @evening.interpreters {
@@ -135,7 +143,12 @@ pub fn Timetable.openings(self, id: RequestId, allowed: [Span]) -> List<Opening>
   openings
 }
 
-fn opening_in(evening: Evening, span: Span, length: Int, interpreter: InterpreterId?) -> Opening? {
+pub fn opening_in(
+  evening: Evening,
+  span: Span,
+  length: Int,
+  interpreter: InterpreterId?,
+) -> Opening? {
   first = evening.step_at_or_after(span.start)
   last = evening.step_at_or_before(span.end - length)
   if first <= last { Opening { first, last, interpreter } } else { none }

@@ -1,0 +1,14 @@
+import ./samples
+
+test "no request is left for another day while a gap would fit it" (seed: u32) {
+  evening = samples.random_evening(seed)
+  schedule = plan(evening)
+  for id in schedule.unmet {
+    expect samples.possible_meetings(evening, schedule.appointments, id) == []
+  }
+}
+
+test "an evening with no families has an empty schedule" {
+  schedule = plan(samples.small_evening(""))
+  expect schedule.appointments.is_empty() and schedule.unmet.is_empty()
+}

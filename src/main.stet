@@ -8,9 +8,10 @@ import ./sheets
 
 // Books a parent evening's meetings, and prints its sheets.
 data Options {
-  file: cli.FileOrDash,  // the evening's details, or - for standard input
-  only: Part?,           // print just one kind of sheet
-  pages: Bool,           // start each sheet on a new page
+  file: cli.FileOrDash,                   // the evening's details, or - for standard input
+  only: Part?,                            // print just one kind of sheet
+  pages: Bool,                            // start each sheet on a new page
+  rounds: Size = planner.default_rounds,  // how long to look for improvements
 }
 
 Options is cli.Cli { file as "FILE", only as "--only" }
@@ -56,7 +57,7 @@ fn main() -> u8 {
     return io.report(mistake_in_file, "{options.file}: line {e.line}: {message}")
   }
 
-  text = printout(planner.plan(evening), options)
+  text = printout(planner.plan(evening, options.rounds), options)
   io.with_stdout(add => add(text)) catch e {
     return io.report(lost_output, "the output is incomplete: {e}")
   }

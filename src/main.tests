@@ -3,7 +3,7 @@ import server/scenarios { CommandResult, run_command }
 
 const one_family = """
   evening: Spring
-    hours: 17:00-18:00
+    hours: 17:00-17:10
     minutes: 10
     walking: 2
   teacher: Bell

@@ -29,8 +29,7 @@ fn reason_for(id: RequestId, blank: Timetable, booked: Timetable) -> Reason {
   any_time = [evening.hours]
 
   if not has_room(evening, blank.shared_times(request, any_time), length) { return :no_common_time }
-  if family.language is some(language)
-      and not evening.interpreters.any(interpreter => interpreter.languages.has(language)) {
+  if family.language is not none and booked.speakers_for(request.family).is_empty() {
     return :no_speaker
   }
 

@@ -28,6 +28,6 @@ test "reasons that come from other bookings" {
 }
 
 test "every unmet request has a reason" (seed: u32) {
-  schedule = planner.plan(samples.random_evening(seed))
+  schedule = planner.plan(samples.random_evening(seed), rounds: 2)
   expect explain_unmet(schedule).map(((id, _)) => id) == schedule.unmet
 }

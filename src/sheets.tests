@@ -13,7 +13,7 @@ fn sample() -> Schedule {
     family: Müller
       Jörg sees: A
     """
-  planner.plan(samples.small_evening(people, free: [("C", "none")]))
+  planner.plan(samples.small_evening(people, free: [("C", "none")]), rounds: 0)
 }
 
 test "a slip has the family's meetings, its walks and what's left for another day" {

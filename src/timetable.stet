@@ -70,6 +70,17 @@ pub fn Timetable.unbooked(self, family: FamilyId) -> List<RequestId> {
   @requests_of[family].filter(id => not @families[family].any(meeting => meeting.request == id))
 }
 
+// The interpreters who speak the family's language, if it needs one.
+pub fn Timetable.speakers_for(self, family: FamilyId) -> List<InterpreterId> {
+  language = @evening.families[family].language else return []
+  var speakers = List<InterpreterId>()
+  for id: InterpreterId, interpreter in @evening.interpreters {
+    if interpreter.languages.has(language) { speakers.push(id) }
+  }
+
+  speakers
+}
+
 // From the start of the first meeting to the end of the last.
 pub fn stay(diary: [Appointment]) -> Span? {
   Span { start: (try diary.first()).time.start, end: (try diary.last()).time.end }
@@ -128,12 +139,13 @@ pub fn Timetable.openings(self, id: RequestId, allowed: [Span]) -> List<Opening>
   request = @evening.requests[id]
   teacher = @evening.teachers[request.teacher]
   shared = @shared_times(request, allowed)
-  language = @evening.families[request.family].language
-    else return shared.filter_map(span => opening_in(@evening, span, teacher.meeting_length, none))
+  if @evening.families[request.family].language is none {
+    return shared.filter_map(span => opening_in(@evening, span, teacher.meeting_length, none))
+  }
+
   var openings = List<Opening>()
-  for helper: InterpreterId, interpreter in @evening.interpreters {
-    if not interpreter.languages.has(language) { continue }
-    var spans = clock.intersect(shared, interpreter.free)
+  for helper in @speakers_for(request.family) {
+    var spans = clock.intersect(shared, @evening.interpreters[helper].free)
     @take_out_diary(edit spans, @interpreters[helper], teacher.room)
     for span in spans {
       openings.push(opening_in(@evening, span, teacher.meeting_length, helper) else continue)

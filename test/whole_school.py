@@ -157,5 +157,10 @@ def run(school, *options):
 
 
 if __name__ == "__main__":
-    run(School(families=300, teachers=60, interpreters=4))
-    run(School(families=2000, teachers=300, interpreters=16))
+    school = School(families=300, teachers=60, interpreters=4)
+    draft_unmet, draft_wait = run(school, "--rounds", "0")
+    unmet, longest_wait = run(school)
+    assert unmet < draft_unmet / 2 and longest_wait < draft_wait / 2
+    assert longest_wait <= 40
+
+    run(School(families=2000, teachers=300, interpreters=16), "--rounds", "10")

@@ -19,3 +19,9 @@ test "the same evening always gets the same schedule" (seed: u32) {
   evening = samples.random_evening(seed)
   expect plan(evening, rounds: 2).appointments == plan(evening, rounds: 2).appointments
 }
+
+test "twelve families fill every minute of three teachers' evenings" {
+  people = List.filled_by(12, family => "family: F{family}\nAna sees: A, B, C\n").join("")
+  schedule = plan(samples.small_evening(people))
+  expect schedule.unmet == []
+}

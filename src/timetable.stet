@@ -12,6 +12,7 @@ pub type Timetable {
   pub readonly evening: read Evening,
   pub readonly requests_of: SideTable<FamilyId, List<RequestId>>,
   pub readonly apart_from: SideTable<FamilyId, List<FamilyId>>,
+  demand: SideTable<TeacherId, Int>,  // How many requests each teacher has, booked or not.
   pub readonly families: SideTable<FamilyId, Diary>,
   pub readonly teachers: SideTable<TeacherId, Diary>,
   pub readonly interpreters: SideTable<InterpreterId, Diary>,
@@ -22,7 +23,11 @@ pub data Opening { first: Time, last: Time, interpreter: InterpreterId? }
 
 pub fn Timetable.new(evening: Evening) -> Timetable {
   var requests_of = SideTable<FamilyId, List<RequestId>>.filled(evening.families, [])
-  for id: RequestId, request in evening.requests { requests_of[request.family].push(id) }
+  var demand = SideTable<TeacherId, Int>.filled(evening.teachers, 0)
+  for id: RequestId, request in evening.requests {
+    requests_of[request.family].push(id)
+    demand[request.teacher] += 1
+  }
 
   var apart_from = SideTable<FamilyId, List<FamilyId>>.filled(evening.families, [])
   for (one, other) in evening.separate {
@@ -34,6 +39,7 @@ pub fn Timetable.new(evening: Evening) -> Timetable {
     evening,
     requests_of,
     apart_from,
+    demand,
     families: SideTable<FamilyId, Diary>.filled(evening.families, []),
     teachers: SideTable<TeacherId, Diary>.filled(evening.teachers, []),
     interpreters: SideTable<InterpreterId, Diary>.filled(evening.interpreters, []),
@@ -153,6 +159,32 @@ pub fn Timetable.openings(self, id: RequestId, allowed: [Span]) -> List<Opening>
   }
 
   openings
+}
+
+// A meeting in the middle of a teacher's gap can leave a few useless minutes on each side, and so
+// use up the room for two. This leaves out such starts, if the teacher has no room to spare.
+pub fn Timetable.thrifty_openings(self, id: RequestId, allowed: [Span]) -> List<Opening> {
+  openings = @openings(id, allowed)
+  teacher = @evening.requests[id].teacher
+  length = @evening.teachers[teacher].meeting_length
+  pitch = length.round_up(@evening.step)
+  gaps = @gaps(teacher).filter_map(span => opening_in(@evening, span, length, none))
+  room = gaps.sum(gap => (gap.last - gap.first) / pitch + 1)
+  if @teachers[teacher].size + room > @demand[teacher] { return openings }
+
+  var thrifty = List<Opening>()
+  for gap in gaps {
+    spare = (gap.last - gap.first) % pitch
+    for start in gap.first..=gap.last by pitch {
+      for opening in openings {
+        first = max(opening.first, start)
+        last = min(opening.last, start + spare)
+        if first <= last { thrifty.push(Opening { ..opening, first, last }) }
+      }
+    }
+  }
+
+  thrifty
 }
 
 pub fn opening_in(

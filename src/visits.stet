@@ -82,7 +82,7 @@ fn rank(visit: [Appointment], aim: Time) -> (Int, Int, Int, Int) {
 fn wishes_within(board: Timetable, family: FamilyId, stretch: Span) -> List<Wish> {
   board.requests_of[family].map(request => {
     teacher = board.evening.teachers[board.evening.requests[request].teacher]
-    openings = board.openings(request, [stretch])
+    openings = board.thrifty_openings(request, [stretch])
     Wish { request, room: teacher.room, length: teacher.meeting_length, openings }
   })
 }

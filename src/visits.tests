@@ -59,3 +59,14 @@ test "the first draft keeps every rule" (seed: u32) {
   book_everyone(edit board)
   expect Schedule.approve(evening, board.appointments()) is not none
 }
+
+test "a teacher with no room to spare isn't left with useless minutes" {
+  people = "family: F\nfree: 17:03-18:00\nAna sees: A\nfamily: G\nBo sees: A"
+  expect visits_for(small_evening(people, free: [("A", "17:00-17:20")])) == ["17:10 A", "17:00 A"]
+  expect visits_for(small_evening(people, free: [("A", "17:00-17:30")])) == ["17:03 A", "17:13 A"]
+}
+
+test "minutes are wasted if that's the only way to book a request" {
+  people = "family: F\nfree: 17:03-17:13\nAna sees: A\nfamily: G\nfree: none\nBo sees: A"
+  expect visits_for(small_evening(people, free: [("A", "17:00-17:20")])) == ["17:03 A", ""]
+}

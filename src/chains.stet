@@ -1,6 +1,6 @@
-// Improves a timetable by shifting chains of visits. A family takes the time that it wants, and
-// those who held it are booked again around it. If that leaves one of them worse off, it goes next,
-// and so on. The chain is kept as soon as it's an improvement overall, and is otherwise undone.
+// Improves a timetable by shifting chains of appointments. A family clears a time that it wants,
+// and those who held it are booked again around it. Whoever lost most by that goes next, and so on.
+// Links are kept once they leave their families no worse off overall, and are otherwise undone.
 
 import random { Rng }
 import ./clock { Span, Time }
@@ -10,6 +10,9 @@ import ./visits
 
 // Longer chains seldom pay for the time that they take.
 const max_links = 4
+
+// Moving whole visits gets out of more dead ends, but takes over ten times as long.
+const whole_visit_share = 0.2
 
 // How badly off a family is, or several in total. Lower is better, and any booking outweighs any
 // wait. Squaring makes one long wait count for more than several short ones.
@@ -32,15 +35,52 @@ fn longest_wait(board: Timetable) -> Int {
 // The visits that a chain has moved, as they were before it began.
 type Chain { originals: Map<FamilyId, Diary> = Map() }
 
-fn Chain.rebook(edit self, edit board: Timetable, families: [FamilyId], edit rng: Rng) {
+// One step of a chain: a family's wish for a better time, and the meetings that are in its way.
+data Link { family: FamilyId, request: RequestId, wanted: Span, obstacles: List<Appointment> }
+
+fn Link.families(self) -> List<FamilyId> {
+  var families: List<FamilyId> = [@family]
+  for meeting in @obstacles { families.push_unique(meeting.family) }
+  families
+}
+
+fn Chain.remember(edit self, board: Timetable, family: FamilyId) {
+  _ = @originals.get_or_insert(family, board.families[family])
+}
+
+// Moves only the meetings that the link names.
+fn Chain.shift_meetings(edit self, edit board: Timetable, link: Link) {
+  families = link.families()
+  for family in families { @remember(board, family) }
+  for meeting in link.obstacles { board.cancel(meeting) }
+  moving = board.families[link.family].first_where(meeting => meeting.request == link.request)
+  if moving is some(meeting) { board.cancel(meeting) }
+
+  visits.fit_in(edit board, link.request, link.wanted.start)
+  for family in families { visits.fill_gaps(edit board, family) }
+}
+
+// Plans each of the link's visits afresh, and perhaps those of the family's separate households.
+fn Chain.shift_visits(edit self, edit board: Timetable, link: Link, edit rng: Rng) {
+  var families = link.families()
+  for other in board.apart_from[link.family] {
+    if rng.chance(0.5) { families.push_unique(other) }
+  }
+
   for family in families {
-    _ = @originals.get_or_insert(family, board.families[family])
+    @remember(board, family)
     board.cancel_visit(family)
   }
 
   hours = board.evening.hours
   for family in families {
-    visits.book_visit(edit board, family, rng.between(hours.start, hours.end))
+    aim = if family == link.family {
+      link.wanted.start
+    } else {
+      rng.between(hours.start, hours.end)
+    }
+
+    visits.book_visit(edit board, family, aim)
   }
 }
 
@@ -65,6 +105,7 @@ fn Chain.is_worth_keeping(self, board: Timetable, longest: Int) -> Bool {
       and @originals.all((family, _) => timetable.wait(board.families[family]) <= longest))
 }
 
+// Returns none if nobody is worse off.
 fn Chain.biggest_loser(self, board: Timetable) -> FamilyId? {
   losses = @originals.map((family, original) => {
     before = hardship(board, family, original)
@@ -72,7 +113,8 @@ fn Chain.biggest_loser(self, board: Timetable) -> FamilyId? {
     (after.unmet - before.unmet, after.squared_wait - before.squared_wait, family)
   })
 
-  losses.max().map(((_, _, family)) => family)
+  (unmet, squared_wait, family) = try losses.max()
+  if (unmet, squared_wait) > (0, 0) { family } else { none }
 }
 
 // Picks a time that the family might like better for one of its requests. That's usually next to
@@ -92,36 +134,45 @@ fn wanted_time(board: Timetable, id: RequestId, edit rng: Rng) -> Span? {
   Span { start, end: start + length }
 }
 
-// The family itself, and then those in the way of a meeting that it wants.
-fn next_link(board: Timetable, family: FamilyId, edit rng: Rng) -> List<FamilyId> {
-  var link: List<FamilyId> = [family]
-  id = rng.choice(board.unbooked(family))
-    else rng.choice(board.requests_of[family])
-    else return link
-  wanted = wanted_time(board, id, edit rng) else return link
+// A wait is shortened by moving a visit's first or last meeting, so those are picked most often.
+fn pick_request(board: Timetable, family: FamilyId, edit rng: Rng) -> RequestId? {
+  visit = board.families[family]
+  if rng.chance(0.5) and rng.choice(board.unbooked(family)) is some(id) { return id }
+  if not visit.is_empty() and rng.chance(0.7) {
+    return visit[if rng.chance(0.5) { 0 } else { visit.size - 1 }].request
+  }
 
-  var rivals = copy board.teachers[board.evening.requests[id].teacher]
+  rng.choice(board.requests_of[family])
+}
+
+// Returns none if the request that's picked has no other time to ask for.
+fn pick_link(board: Timetable, family: FamilyId, edit rng: Rng) -> Link? {
+  request = try pick_request(board, family, edit rng)
+  wanted = try wanted_time(board, request, edit rng)
+  var rivals = copy board.teachers[board.evening.requests[request].teacher]
   if rng.choice(board.speakers_for(family)) is some(interpreter) {
     rivals.extend(board.interpreters[interpreter])
   }
 
-  for meeting in rivals {
-    if meeting.time.overlaps(wanted) { link.push_unique(meeting.family) }
-  }
-
-  for other in board.apart_from[family] {
-    if rng.chance(0.5) { link.push_unique(other) }
-  }
-
-  link
+  obstacles = rivals.filter(meeting => meeting.time.overlaps(wanted))
+  Link { family, request, wanted, obstacles }
 }
 
 fn try_chain(edit board: Timetable, first: FamilyId, longest: Int, edit rng: Rng) {
   var chain = Chain {}, mover = first
+  moves_whole_visits = rng.chance(whole_visit_share)
   for _ in 0..max_links {
-    chain.rebook(edit board, next_link(board, mover, edit rng), edit rng)
-    if chain.is_worth_keeping(board, longest) { return }
-    mover = chain.biggest_loser(board) else panic("a chain has at least its first family")
+    link = pick_link(board, mover, edit rng) else continue
+    if moves_whole_visits {
+      chain.shift_visits(edit board, link, edit rng)
+    } else {
+      chain.shift_meetings(edit board, link)
+    }
+
+    // Even when the links so far are kept, whoever paid for them gets a turn.
+    loser = chain.biggest_loser(board)
+    if chain.is_worth_keeping(board, longest) { chain = Chain {} }
+    mover = loser else break
   }
 
   chain.undo(edit board)

@@ -6,7 +6,7 @@ import ./schedule { Schedule }
 import ./timetable { Timetable }
 import ./visits
 
-pub const default_rounds = 100
+pub const default_rounds = 300
 
 pub fn plan(evening: Evening, rounds: Size = default_rounds) -> Schedule {
   var board = Timetable.new(evening)

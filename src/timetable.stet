@@ -61,11 +61,14 @@ pub fn Timetable.book(edit self, meeting: Appointment) {
   if meeting.interpreter is some(id) { write_in(edit @interpreters[id], meeting) }
 }
 
+pub fn Timetable.cancel(edit self, meeting: Appointment) {
+  strike_out(edit @families[meeting.family], meeting)
+  strike_out(edit @teachers[meeting.teacher], meeting)
+  if meeting.interpreter is some(id) { strike_out(edit @interpreters[id], meeting) }
+}
+
 pub fn Timetable.cancel_visit(edit self, family: FamilyId) {
-  while @families[family].pop() is some(meeting) {
-    strike_out(edit @teachers[meeting.teacher], meeting)
-    if meeting.interpreter is some(id) { strike_out(edit @interpreters[id], meeting) }
-  }
+  while @families[family].last() is some(meeting) { @cancel(meeting) }
 }
 
 pub fn Timetable.appointments(self) -> List<Appointment> {
@@ -163,8 +166,7 @@ pub fn Timetable.openings(self, id: RequestId, allowed: [Span]) -> List<Opening>
 
 // A meeting in the middle of a teacher's gap can leave a few useless minutes on each side, and so
 // use up the room for two. This leaves out such starts, if the teacher has no room to spare.
-pub fn Timetable.thrifty_openings(self, id: RequestId, allowed: [Span]) -> List<Opening> {
-  openings = @openings(id, allowed)
+pub fn Timetable.thrifty(self, id: RequestId, openings: [Opening]) -> List<Opening> {
   teacher = @evening.requests[id].teacher
   length = @evening.teachers[teacher].meeting_length
   pitch = length.round_up(@evening.step)

@@ -18,6 +18,9 @@ test "the openings are exactly the meetings that the rules would allow" (seed: u
   for _ in 0..12 {
     family = FamilyId(rng.below(evening.families.size))
     if rng.chance(0.1) { timetable.cancel_visit(family) }
+    if rng.chance(0.1) and rng.choice(timetable.families[family]) is some(meeting) {
+      timetable.cancel(meeting)
+    }
 
     id = rng.choice(timetable.unbooked(family)) else continue
     offered = timetable.meetings_in_openings(id)

@@ -4,6 +4,9 @@ import ./clock { Span, Time }
 import ./evening { Appointment, Evening, FamilyId, InterpreterId, Length, RequestId, RoomId }
 import ./timetable { Diary, Opening, Timetable }
 
+// Trying more places to start a visit from gains less than spending that time on chains.
+const max_anchors = 12
+
 // A request, with the times that are open to it while the family has nothing else booked.
 type Wish { request: RequestId, room: RoomId, length: Length, openings: List<Opening> }
 
@@ -82,7 +85,7 @@ fn rank(visit: [Appointment], aim: Time) -> (Int, Int, Int, Int) {
 fn wishes_within(board: Timetable, family: FamilyId, stretch: Span) -> List<Wish> {
   board.requests_of[family].map(request => {
     teacher = board.evening.teachers[board.evening.requests[request].teacher]
-    openings = board.thrifty_openings(request, [stretch])
+    openings = board.thrifty(request, board.openings(request, [stretch]))
     Wish { request, room: teacher.room, length: teacher.meeting_length, openings }
   })
 }
@@ -105,6 +108,20 @@ fn meetings_at_ends(
   meetings
 }
 
+// The meetings to grow a visit from. Large families have hundreds, so only a few are tried. Half
+// are the nearest to `aim`, and the rest belong to the requests that have the fewest openings.
+fn anchors(evening: Evening, wishes: [Wish], aim: Time) -> List<Appointment> {
+  var all = wishes
+    .sorted_by(wish => wish.openings.size)
+    .flat_map(wish => meetings_at_ends(evening, wish.request, wish.openings))
+  if all.size > max_anchors {
+    all[max_anchors / 2..].sort_by_int(meeting => (meeting.time.start - aim).abs())
+    all.truncate(max_anchors)
+  }
+
+  all
+}
+
 // Books the best visit that it can find. Of equally good ones, it takes the nearest to `aim`.
 pub fn book_visit(edit board: Timetable, family: FamilyId, aim: Time) {
   require board.families[family].is_empty()
@@ -112,14 +129,12 @@ pub fn book_visit(edit board: Timetable, family: FamilyId, aim: Time) {
   var best: Diary = [], best_rank = rank([], aim)
   for stretch in board.stretches(family) {
     wishes = wishes_within(board, family, stretch)
-    for wish in wishes {
-      for anchor in meetings_at_ends(board.evening, wish.request, wish.openings) {
-        visit = grow(board.evening, wishes, anchor)
-        visit_rank = rank(visit, aim)
-        if visit_rank < best_rank {
-          best = visit
-          best_rank = visit_rank
-        }
+    for anchor in anchors(board.evening, wishes, aim) {
+      visit = grow(board.evening, wishes, anchor)
+      visit_rank = rank(visit, aim)
+      if visit_rank < best_rank {
+        best = visit
+        best_rank = visit_rank
       }
     }
   }
@@ -128,15 +143,27 @@ pub fn book_visit(edit board: Timetable, family: FamilyId, aim: Time) {
   fill_gaps(edit board, family)
 }
 
-// Books each of the family's remaining requests that fits anywhere, without moving anything.
+// Books the request if it fits anywhere, where it lengthens its family's stay least. Of equally
+// good times, it takes the nearest to `aim`.
+pub fn fit_in(edit board: Timetable, request: RequestId, aim: Time) {
+  family = board.evening.requests[request].family
+  openings = board.openings(request, board.stretches(family))
+  if openings.is_empty() { return }
+
+  thrifty = board.thrifty(request, openings)
+  choices = if thrifty.is_empty() { openings } else { thrifty }
+  stay = timetable.stay(board.families[family]) else board.evening.hours
+  best = meetings_at_ends(board.evening, request, choices).min_by(meeting => {
+    new_stay = max(stay.end, meeting.time.end) - min(stay.start, meeting.time.start)
+    (new_stay, (meeting.time.start - aim).abs())
+  })
+
+  board.book(best else panic("an opening has an end"))
+}
+
+// Books each of the family's remaining requests that fits, without moving anything.
 pub fn fill_gaps(edit board: Timetable, family: FamilyId) {
-  for request in board.unbooked(family) {
-    stay = timetable.stay(board.families[family]) else board.evening.hours
-    openings = board.openings(request, board.stretches(family))
-    nearest = meetings_at_ends(board.evening, request, openings)
-      .min_by(meeting => max(stay.end, meeting.time.end) - min(stay.start, meeting.time.start))
-    board.book(nearest else continue)
-  }
+  for request in board.unbooked(family) { fit_in(edit board, request, board.evening.hours.start) }
 }
 
 // Books every family's visit, starting with those that are hardest to place: families that need an

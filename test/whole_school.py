@@ -31,8 +31,8 @@ def walk(a, b):
 
 
 class School:
-    def __init__(self, families, teachers, interpreters, seed=1):
-        rng = random.Random(seed)
+    def __init__(self, families, teachers, interpreters, subjects=(1, 3)):
+        rng = random.Random(1)
         all_evening = [(OPENS, CLOSES)]
         self.teachers, self.interpreters, self.families = {}, {}, {}
         for n in range(teachers):
@@ -49,7 +49,7 @@ class School:
             requests = [
                 (f"C{child}", teacher)
                 for child in range(rng.choice([1, 1, 2, 3]))
-                for teacher in rng.sample(list(self.teachers), rng.randint(1, 3))
+                for teacher in rng.sample(list(self.teachers), rng.randint(*subjects))
             ]
             self.families[f"F{n}"] = Family(language, free, apart_from, requests)
 
@@ -164,4 +164,5 @@ if __name__ == "__main__":
     # 13 of the 1,032 requests are more than their teachers have time for.
     assert unmet <= 25 and longest_wait <= 40
 
+    run(School(families=200, teachers=90, interpreters=4, subjects=(6, 8)), "--rounds", "30")
     run(School(families=2000, teachers=300, interpreters=16), "--rounds", "10")

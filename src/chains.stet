@@ -149,7 +149,7 @@ fn pick_request(board: Timetable, family: FamilyId, edit rng: Rng) -> RequestId?
 fn pick_link(board: Timetable, family: FamilyId, edit rng: Rng) -> Link? {
   request = try pick_request(board, family, edit rng)
   wanted = try wanted_time(board, request, edit rng)
-  var rivals = copy board.teachers[board.evening.requests[request].teacher]
+  var rivals = board.teachers[board.evening.requests[request].teacher] + board.families[family]
   if rng.choice(board.speakers_for(family)) is some(interpreter) {
     rivals.extend(board.interpreters[interpreter])
   }

@@ -1,3 +1,4 @@
+import ./evening { Appointment, RequestId }
 import ./samples
 
 type FewRounds = Size where it <= 3
@@ -24,4 +25,49 @@ test "twelve families fill every minute of three teachers' evenings" {
   people = List.filled_by(12, family => "family: F{family}\nAna sees: A, B, C\n").join("")
   schedule = plan(samples.small_evening(people))
   expect schedule.unmet == []
+}
+
+// The unmet requests, and then the longest wait, worked out without the search's helpers.
+fn shortfall(evening: Evening, booked: [Appointment]) -> (Int, Int) {
+  waits = booked.map(meeting => {
+    visit =
+      booked.filter(other => other.family == meeting.family).sorted_by(other => other.time.start)
+    List.filled_by(visit.size - 1, at => visit[at + 1].time.start - visit[at].time.end).sum()
+  })
+
+  (evening.requests.size - booked.size, waits.max() else 0)
+}
+
+// Tries every way to book or skip each request from `next` on.
+fn least_shortfall(evening: Evening, booked: [Appointment], next: Size) -> (Int, Int) {
+  if next == evening.requests.size { return shortfall(evening, booked) }
+
+  var least = least_shortfall(evening, booked, next + 1)
+  for meeting in samples.possible_meetings(evening, booked, RequestId(next)) {
+    least = min(least, least_shortfall(evening, booked + [meeting], next + 1))
+  }
+
+  least
+}
+
+// The search doesn't promise this for every evening, so the samples are fixed.
+test "on tiny evenings, it does as well as trying every schedule" {
+  set_time_limit(120s)
+  var compared = 0
+  for seed in 0..3000 {
+    evening = samples.random_evening(seed)
+    if evening.requests.size > 5 or evening.step < 5 { continue }
+    found = shortfall(evening, plan(evening).appointments)
+    expect (seed, found) == (seed, least_shortfall(evening, [], 0))
+    compared += 1
+  }
+
+  expect compared > 150
+}
+
+test "every meeting starts on a step" (seed: u32) {
+  evening = samples.random_evening(seed)
+  for meeting in plan(evening, rounds: 3).appointments {
+    expect (meeting.time.start - evening.hours.start) % evening.step == 0
+  }
 }

@@ -18,3 +18,22 @@
 5. Nobody is booked at a time when they aren't free.
 6. A family that needs an interpreter has one who speaks its language, at every meeting.
 7. No request is sent to another day while the timetable has a gap that would fit it.
+
+## Other rules
+- A family's wait is all the time between its first and last meetings that isn't spent in one,
+  including walking and any break in its own free times.
+- When there isn't room for everyone, the requests that are left out are those whose loss keeps waits
+  shortest. The order of the file gives no priority, and a family may get no meeting at all.
+- A family keeps one interpreter where that's easy, but may change for a meeting or a shorter wait.
+- A language that no interpreter speaks isn't a mistake in the file. Those requests are unmet.
+- Siblings who see the same teacher get a meeting each. The same child and teacher twice is a mistake.
+- There's no walk within a room. Giving two rooms two different walks is a mistake, and so is naming
+  a room that no teacher is in.
+- Free times are cut to the evening's hours, but a span that's wholly outside them is a mistake,
+  since it's probably 5:00 typed for 17:00. An evening can't run past midnight.
+- Two families, teachers or interpreters can't share a name. The name of a family, teacher, room or
+  language can't have a comma.
+- Only the first mistake in a file is reported, and then no sheets are printed.
+- A slip never names another household or gives the reason for an unmet request. The office's list
+  has the reasons.
+- Everyone gets a sheet, even with no meetings, in the order of the file.

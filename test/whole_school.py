@@ -84,7 +84,7 @@ def table_rows(lines):
     ]
 
 
-def read_sheets(printed):
+def read_sheets(school, printed):
     """Returns the meetings on each kind of sheet, and the unmet requests on slips and in the list."""
     owners = {"Family slip": "Family", "Door list": "Teacher", "Interpreter schedule": "Interpreter"}
     meetings, unmet_on_slips, unmet_listed = defaultdict(list), [], []
@@ -99,6 +99,8 @@ def read_sheets(printed):
                 body.pop()
             for row in table_rows(body):
                 row[owners[kind]] = owner.split(",")[0]
+                room = row.get("Room") or owner.split(", ")[1]
+                assert room == school.teachers[row["Teacher"]].room, row
                 start, end = (int(t[:2]) * 60 + int(t[3:]) for t in row["Time"].split("-"))
                 people = row["Teacher"], row["Family"], row["Child"], row.get("Interpreter", "")
                 meetings[kind].append(Meeting(start, end, *people))
@@ -107,7 +109,7 @@ def read_sheets(printed):
 
 def audit(school, printed):
     """Checks every rule, and returns the number of unmet requests and each family's wait."""
-    sheets, unmet, unmet_listed = read_sheets(printed)
+    sheets, unmet, unmet_listed = read_sheets(school, printed)
     meetings = sheets["Family slip"]
     assert Counter(sheets["Door list"]) == Counter(meetings)
     assert Counter(sheets["Interpreter schedule"]) == Counter(m for m in meetings if m.interpreter)

@@ -101,23 +101,12 @@ fn unmet_requests(evening: Evening, meetings: [Appointment]) -> List<RequestId> 
     invariant every id in unmet { Int(id) < request }
     invariant every done in 0..request { rules.mentions(meetings, unmet, done) == 1 }
 
-    proof booked_at_most_once(evening, meetings, request)
     if not meetings.any(meeting => Int(meeting.request) == request) {
       unmet.push(RequestId(request))
     }
   }
 
   unmet
-}
-
-proof fn booked_at_most_once(evening: Evening, meetings: [Appointment], request: Int) {
-  require rules.none_clash(evening, meetings)
-
-  claim meetings.count(meeting => Int(meeting.request) == request) <= 1
-
-  if meetings.size > 0 {
-    booked_at_most_once(evening, meetings[..meetings.size - 1], request)
-  }
 }
 
 // The harms that the rules are there to prevent, in terms of where people are at a given minute.

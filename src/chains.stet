@@ -16,16 +16,24 @@ const whole_visit_share = 0.2
 
 // How badly off a family is, or several in total. Lower is better, and any booking outweighs any
 // wait. Squaring makes one long wait count for more than several short ones.
-data Hardship { unmet: Int = 0, squared_wait: Int = 0 }
+data Hardship { unmet: Int = 0, squared_wait: Int = 0, interpreter_changes: Int = 0 }
 Hardship is Ordered
 
 fn Hardship.plus(self, other: Hardship) -> Hardship {
-  Hardship { unmet: @unmet + other.unmet, squared_wait: @squared_wait + other.squared_wait }
+  Hardship {
+    unmet: @unmet + other.unmet,
+    squared_wait: @squared_wait + other.squared_wait,
+    interpreter_changes: @interpreter_changes + other.interpreter_changes,
+  }
 }
 
 fn hardship(board: Timetable, family: FamilyId, visit: [Appointment]) -> Hardship {
   wait = timetable.wait(visit)
-  Hardship { unmet: board.requests_of[family].size - visit.size, squared_wait: wait * wait }
+  Hardship {
+    unmet: board.requests_of[family].size - visit.size,
+    squared_wait: wait * wait,
+    interpreter_changes: timetable.interpreter_changes(visit),
+  }
 }
 
 fn longest_wait(board: Timetable) -> Int {

@@ -71,3 +71,18 @@ test "every meeting starts on a step" (seed: u32) {
     expect (meeting.time.start - evening.hours.start) % evening.step == 0
   }
 }
+
+test "shifting doesn't change a family's interpreter for nothing" {
+  people = """
+    interpreter: I
+      speaks: Urdu
+      free: 17:00-17:10, 17:30-17:45, 18:00-18:15, 18:45-19:00
+    interpreter: J
+      speaks: Urdu
+    family: F
+      language: Urdu
+      Ana sees: A, B, C
+    """
+  schedule = plan(samples.small_evening(people), rounds: each(0..30))
+  expect schedule.appointments.map(meeting => meeting.interpreter.map(id => Int(id))) == [1, 1, 1]
+}

@@ -101,6 +101,15 @@ pub fn wait(diary: [Appointment]) -> Minutes {
   (stay(diary) else return 0).minutes() - diary.sum(meeting => meeting.time.minutes())
 }
 
+pub fn interpreter_changes(diary: [Appointment]) -> Int {
+  var changes = 0
+  for at in 1..diary.size {
+    if diary[at].interpreter != diary[at - 1].interpreter { changes += 1 }
+  }
+
+  changes
+}
+
 // The parts of the evening between the visits of the households that this one is kept apart from.
 // Its own visit has to be all in one part, so once that has begun, only that part is returned.
 pub fn Timetable.stretches(self, family: FamilyId) -> List<Span> {

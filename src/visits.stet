@@ -74,11 +74,7 @@ fn grow(evening: Evening, wishes: [Wish], anchor: Appointment) -> Diary {
 // start that's nearer to `aim`.
 fn rank(visit: [Appointment], aim: Time) -> (Int, Int, Int, Int) {
   first = visit.first() else return (0, 0, 0, 0)
-  var changes = 0
-  for at in 1..visit.size {
-    if visit[at].interpreter != visit[at - 1].interpreter { changes += 1 }
-  }
-
+  changes = timetable.interpreter_changes(visit)
   (-visit.size, timetable.wait(visit), changes, (first.time.start - aim).abs())
 }
 

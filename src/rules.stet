@@ -8,8 +8,15 @@ pub spec fn is_within(time: Span, free: [Span]) -> Bool {
   any span in free { span.start <= time.start and time.end <= span.end }
 }
 
-// The meeting is the one that was asked for, in the teacher's room and of the teacher's length, and
-// both sides are free for all of it.
+// It starts on a step, and lies within the evening's hours.
+pub spec fn is_on_the_clock(evening: Evening, time: Span) -> Bool {
+  evening.hours.start <= time.start
+    and time.end <= evening.hours.end
+    and (time.start - evening.hours.start) % evening.step == 0
+}
+
+// The meeting is the one that was asked for, in the teacher's room and of the teacher's length, at
+// a time that the evening offers, and both sides are free for all of it.
 pub spec fn is_as_requested(evening: Evening, meeting: Appointment) -> Bool {
   evening.requests.get(Int(meeting.request)) is some(request)
     and evening.teachers.get(Int(request.teacher)) is some(teacher)
@@ -18,6 +25,7 @@ pub spec fn is_as_requested(evening: Evening, meeting: Appointment) -> Bool {
     and meeting.teacher == request.teacher
     and meeting.room == teacher.room
     and meeting.time.end - meeting.time.start == teacher.meeting_length
+    and is_on_the_clock(evening, meeting.time)
     and is_within(meeting.time, teacher.free)
     and is_within(meeting.time, family.free)
 }

@@ -37,6 +37,8 @@ fn is_possible(evening: Evening, meeting: Appointment) -> Bool {
   family = evening.families[request.family]
   is_as_requested = (meeting.family, meeting.teacher) == (request.family, request.teacher)
     and (meeting.room, meeting.time.minutes()) == (teacher.room, teacher.meeting_length)
+    and evening.hours.covers(meeting.time)
+    and (meeting.time.start - evening.hours.start) % evening.step == 0
     and teacher.free.any(span => span.covers(meeting.time))
     and family.free.any(span => span.covers(meeting.time))
   if not is_as_requested { return false }

@@ -95,3 +95,11 @@ test "a meeting can't be cut short, moved or given to another family" {
   expect not is_approved([Appointment { ..meeting, room: at(0, :diaz_okafor).room }])
   expect not is_approved([Appointment { ..meeting, family: at(0, :cole_okafor).family }])
 }
+
+test "a meeting starts on a step, counted from the opening time, and ends by closing time" {
+  evening = Evening { ..reader.read_evening(school), hours: Span { start: 7, end: 62 }, step: 5 }
+  starts = List
+    .filled_by(80, start => start)
+    .filter(start => Schedule.approve(evening, [at(start, :diaz_bell)]) is not none)
+  expect starts == [7, 12, 17, 22, 27, 32, 37, 42, 47, 52]
+}

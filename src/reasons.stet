@@ -5,14 +5,13 @@ import ./evening { Evening, RequestId }
 import ./schedule { Schedule }
 import ./timetable { Timetable }
 
-// The first three would hold even if nothing else were booked.
 pub table Reason    | text: Str {
   no_common_time    | "the teacher and the family have no time in common"
   no_speaker        | "no interpreter speaks the language"
   interpreters_away | "no interpreter is there when both can meet"
   teacher_full      | "the teacher is booked whenever the family can come"
   family_busy       | "the teacher's gaps clash with the family's other meetings"
-  interpreters_busy | "the interpreters are booked whenever both can meet"
+  interpreters_busy | "the interpreters are booked or away whenever both can meet"
   kept_apart        | "the only gaps would break a request to attend separately"
 }
 
@@ -37,7 +36,9 @@ fn reason_for(id: RequestId, blank: Timetable, booked: Timetable) -> Reason {
 
   teacher_gaps = clock.intersect(booked.gaps(request.teacher), family.free)
   if not has_room(evening, teacher_gaps, length) { return :teacher_full }
-  if not has_room(evening, booked.shared_times(request, any_time), length) { return :family_busy }
+  shared = booked.shared_times(request, any_time)
+  if not has_room(evening, shared, length) { return :family_busy }
+  if blank.openings(id, shared).is_empty() { return :interpreters_away }
   if booked.openings(id, any_time).is_empty() { return :interpreters_busy }
   if booked.openings(id, booked.stretches(request.family)).is_empty() { return :kept_apart }
   panic("the planner leaves no request unmet that has an opening")

@@ -13,5 +13,5 @@ pub fn plan(evening: Evening, rounds: Size = default_rounds) -> Schedule {
   visits.book_everyone(edit board)
   chains.improve(edit board, rounds)
   Schedule.approve(evening, board.appointments())
-    else panic("the search only books meetings in their openings")
+    else panic("the search only books meetings in their openings, and leaves no opening unused")
 }

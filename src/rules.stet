@@ -76,6 +76,15 @@ pub spec fn leaves_before(
   }
 }
 
+pub spec fn are_apart(
+  evening: Evening,
+  meetings: [Appointment],
+  one: FamilyId,
+  other: FamilyId,
+) -> Bool {
+  leaves_before(evening, meetings, one, other) or leaves_before(evening, meetings, other, one)
+}
+
 pub spec fn each_is_possible(evening: Evening, meetings: [Appointment]) -> Bool {
   every meeting in meetings {
     is_as_requested(evening, meeting) and is_understood(evening, meeting)
@@ -89,16 +98,18 @@ pub spec fn none_clash(evening: Evening, meetings: [Appointment]) -> Bool {
 }
 
 pub spec fn households_are_apart(evening: Evening, meetings: [Appointment]) -> Bool {
-  every pair in evening.separate {
-    leaves_before(evening, meetings, pair.0, pair.1)
-      or leaves_before(evening, meetings, pair.1, pair.0)
-  }
+  every pair in evening.separate { are_apart(evening, meetings, pair.0, pair.1) }
 }
 
 pub spec fn is_valid(evening: Evening, meetings: [Appointment]) -> Bool {
   each_is_possible(evening, meetings)
     and none_clash(evening, meetings)
     and households_are_apart(evening, meetings)
+}
+
+// No meeting at all could be added without breaking a rule.
+pub spec fn is_full(evening: Evening, meetings: [Appointment]) -> Bool {
+  every extra: Appointment { not is_valid(evening, meetings + [extra]) }
 }
 
 // How often a request appears, among the meetings and the unmet requests together.

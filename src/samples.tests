@@ -1,10 +1,10 @@
 // Small, crowded evenings for tests, and a slow way to find where a request would fit.
 
 import random { Rng }
+import ./check
 import ./clock
 import ./evening { Appointment, Evening, InterpreterId, RequestId }
 import ./reader
-import ./schedule { Schedule }
 
 const languages = ["Arabic", "Polish", "Somali"]
 
@@ -67,7 +67,7 @@ pub fn possible_meetings(
   for helper in helpers {
     for start in evening.hours.start..=evening.hours.end - length by evening.step {
       meeting = evening.appointment(id, start, helper)
-      if Schedule.approve(evening, [meeting] + booked) is not none { possible.push(meeting) }
+      if check.is_valid(evening, [meeting] + booked) { possible.push(meeting) }
     }
   }
 

@@ -1,7 +1,9 @@
 // A finished schedule. The search only proposes appointments, and the check here decides whether
 // they become a Schedule, which is the only thing that can be printed.
 
+import ./check
 import ./evening { Appointment, Evening, FamilyId, RequestId }
+import ./gaps
 import ./rules
 
 pub type Schedule {
@@ -10,93 +12,39 @@ pub type Schedule {
   pub readonly unmet: List<RequestId>,
 }
   claim rules.is_valid(@evening, @appointments)
+  claim rules.is_full(@evening, @appointments)
   claim every request in 0..@evening.requests.size {
     rules.mentions(@appointments, @unmet, request) == 1
   }
+  claim every id in @unmet { Int(id) < @evening.requests.size }
 
-// Returns none if the appointments break a rule.
+// Returns none if the appointments break a rule, or leave a gap that an unmet request would fit.
 pub fn Schedule.approve(take evening: Evening, take appointments: List<Appointment>) -> Schedule? {
-  claim (result is not none) == rules.is_valid(old evening, old appointments)
+  claim (result is not none)
+    == (rules.is_valid(old evening, old appointments)
+      and rules.is_full(old evening, old appointments))
   claim if result is some(schedule) {
     schedule.evening == old evening and schedule.appointments == old appointments
   }
 
-  if not appointments.all(meeting => is_possible(evening, meeting)) { return none }
-  if has_clash(evening, appointments) or not keeps_apart(evening, appointments) { return none }
-
+  if not check.is_valid(evening, appointments) { return none }
   unmet = unmet_requests(evening, appointments)
+  if unmet.any(id => gaps.has_gap(evening, appointments, id)) { return none }
+  prove every extra: Appointment { not rules.is_valid(evening, appointments + [extra]) } by {
+    gaps.adding_one(evening, appointments, extra)
+    cases unmet.has(extra.request)
+  }
+
   Schedule { evening, appointments, unmet }
-}
-
-fn is_possible(evening: Evening, meeting: Appointment) -> Bool {
-  claim result
-    == (rules.is_as_requested(evening, meeting) and rules.is_understood(evening, meeting))
-
-  request = evening.requests[meeting.request]
-  teacher = evening.teachers[request.teacher]
-  family = evening.families[request.family]
-  is_as_requested = (meeting.family, meeting.teacher) == (request.family, request.teacher)
-    and (meeting.room, meeting.time.minutes()) == (teacher.room, teacher.meeting_length)
-    and evening.hours.covers(meeting.time)
-    and (meeting.time.start - evening.hours.start) % evening.step == 0
-    and teacher.free.any(span => span.covers(meeting.time))
-    and family.free.any(span => span.covers(meeting.time))
-  if not is_as_requested { return false }
-
-  language = family.language else return meeting.interpreter is none
-  interpreter = evening.interpreters[meeting.interpreter else return false]
-  interpreter.languages.has(language) and interpreter.free.any(span => span.covers(meeting.time))
-}
-
-fn clashes(evening: Evening, a: Appointment, b: Appointment) -> Bool {
-  claim result == not rules.can_both_happen(evening, a, b)
-
-  if a.request == b.request { return true }
-  if a.family == b.family or (a.interpreter is not none and a.interpreter == b.interpreter) {
-    return a.time.end + evening.walk(a.room, b.room) > b.time.start
-      and b.time.end + evening.walk(b.room, a.room) > a.time.start
-  }
-
-  a.teacher == b.teacher and a.time.overlaps(b.time)
-}
-
-fn has_clash(evening: Evening, meetings: [Appointment]) -> Bool {
-  claim result == not rules.none_clash(evening, meetings)
-
-  for i, meeting in meetings {
-    for j in 0..i {
-      if clashes(evening, meeting, meetings[j]) { return true }
-    }
-  }
-
-  false
-}
-
-fn leaves_before(
-  evening: Evening,
-  meetings: [Appointment],
-  first: FamilyId,
-  second: FamilyId,
-) -> Bool {
-  claim result == rules.leaves_before(evening, meetings, first, second)
-
-  meetings.all(a => {
-    a.family != first
-      or meetings.all(b => b.family != second or a.time.end + evening.separation <= b.time.start)
-  })
-}
-
-fn keeps_apart(evening: Evening, meetings: [Appointment]) -> Bool {
-  claim result == rules.households_are_apart(evening, meetings)
-
-  evening.separate.all(((one, other)) => {
-    leaves_before(evening, meetings, one, other) or leaves_before(evening, meetings, other, one)
-  })
 }
 
 fn unmet_requests(evening: Evening, meetings: [Appointment]) -> List<RequestId> {
   proved require rules.none_clash(evening, meetings)
   claim every request in 0..evening.requests.size { rules.mentions(meetings, result, request) == 1 }
+  claim every id: RequestId {
+    result.has(id)
+      == (Int(id) < evening.requests.size and not meetings.any(meeting => meeting.request == id))
+  }
 
   var unmet = List<RequestId>()
   for request in 0..evening.requests.size {

@@ -139,7 +139,7 @@ fn with_family(
   slots.filter(slot => has_time_for(evening, diary, slot))
 }
 
-fn with_interpreter(
+pub fn with_interpreter(
   evening: Evening,
   meetings: [Appointment],
   family: FamilyId,
@@ -301,4 +301,21 @@ proof fn open_slot_fits(
 
   adding_one(evening, meetings, extra)
   interpreter_keeps_apart(evening, meetings, slot, extra)
+}
+
+pub proof fn none_is_open(evening: Evening, meetings: [Appointment], id: RequestId) {
+  require rules.is_valid(evening, meetings) and rules.is_full(evening, meetings)
+  require every other in meetings { other.request != id }
+
+  claim every slot: Appointment { not is_open(evening, meetings, id, slot) }
+
+  prove every slot: Appointment {
+    every helper: InterpreterId? {
+      if is_open(evening, meetings, id, slot) and can_interpret(evening, meetings, slot, helper) {
+        false
+      }
+    }
+  } by {
+    open_slot_fits(evening, meetings, slot, helper)
+  }
 }

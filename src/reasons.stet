@@ -1,9 +1,8 @@
 // Says why a request wasn't booked, so that the office knows what to change.
 
-import ./clock { Span }
-import ./evening { Evening, RequestId }
+import ./evening { Appointment, Evening, FamilyId, InterpreterId, RequestId }
+import ./gaps
 import ./schedule { Schedule }
-import ./timetable { Timetable }
 
 pub table Reason    | text: Str {
   no_common_time    | "the teacher and the family have no time in common"
@@ -15,38 +14,87 @@ pub table Reason    | text: Str {
   kept_apart        | "the only gaps would break a request to attend separately"
 }
 
-fn has_room(evening: Evening, spans: [Span], length: Int) -> Bool {
-  spans.any(span => timetable.opening_in(evening, span, length, none) is not none)
+// Booked or not, an interpreter who speaks the language is free, or else none is needed.
+spec fn is_covered(evening: Evening, slot: Appointment) -> Bool {
+  any helper: InterpreterId? { gaps.can_interpret(evening, [], slot, helper) }
+}
+
+spec fn lacks_a_speaker(evening: Evening, id: RequestId) -> Bool {
+  evening.requests.get(Int(id)) is some(request)
+    and evening.families.get(Int(request.family)) is some(family)
+    and family.language is some(language)
+    and every interpreter in evening.interpreters { not interpreter.languages.has(language) }
+}
+
+// What each reason means. A reason that blames a booking or a rule needs a slot that it took away.
+spec fn is_true(reason: Reason, evening: Evening, meetings: [Appointment], id: RequestId) -> Bool {
+  has_common = any slot: Appointment { gaps.is_common(evening, id, slot) }
+  has_gap = any slot: Appointment { gaps.is_teacher_gap(evening, meetings, id, slot) }
+  can_meet = any slot: Appointment { gaps.can_meet(evening, meetings, id, slot) }
+  can_talk = any slot: Appointment { gaps.can_talk(evening, meetings, id, slot) }
+  is_open = any slot: Appointment { gaps.is_open(evening, meetings, id, slot) }
+  is_ever_covered = any slot: Appointment {
+    gaps.is_common(evening, id, slot) and is_covered(evening, slot)
+  }
+
+  is_covered_in_a_gap = any slot: Appointment {
+    gaps.can_meet(evening, meetings, id, slot) and is_covered(evening, slot)
+  }
+
+  match reason {
+    :no_common_time => not has_common
+    :no_speaker => lacks_a_speaker(evening, id)
+    :interpreters_away =>
+      (has_common and not is_ever_covered) or (can_meet and not is_covered_in_a_gap)
+    :teacher_full => has_common and not has_gap
+    :family_busy => has_gap and not can_meet
+    :interpreters_busy => is_covered_in_a_gap and not can_talk
+    :kept_apart => can_talk and not is_open
+  }
+}
+
+fn has_cover(evening: Evening, family: FamilyId, slots: [Appointment]) -> Bool {
+  proved require every slot in slots { slot.family == family }
+  claim result == any slot in slots { is_covered(evening, slot) }
+
+  covered = gaps.with_interpreter(evening, [], family, slots)
+  prove every slot in slots { covered.has(slot) == is_covered(evening, slot) }
+  prove if covered.first() is some(slot) { covered.has(slot) and slots.has(slot) }
+  not covered.is_empty()
 }
 
 // Adds one constraint at a time, and blames the first that leaves no room.
-fn reason_for(id: RequestId, blank: Timetable, booked: Timetable) -> Reason {
-  evening = booked.evening
-  request = evening.requests[id]
-  family = evening.families[request.family]
-  length = evening.teachers[request.teacher].meeting_length
-  any_time = [evening.hours]
+fn reason_for(schedule: Schedule, id: RequestId) -> Reason {
+  proved require schedule.unmet.has(id)
+  claim is_true(result, schedule.evening, schedule.appointments, id)
 
-  if not has_room(evening, blank.shared_times(request, any_time), length) { return :no_common_time }
-  if family.language is not none and booked.speakers_for(request.family).is_empty() {
+  evening = schedule.evening
+  family = evening.requests[id].family
+  slots = gaps.slots_for(evening, schedule.appointments, id)
+  if slots.common.is_empty() { return :no_common_time }
+  prove gaps.is_common(evening, id, slots.common[0])
+  if evening.families[family].language is some(language)
+      and not evening.interpreters.any(interpreter => interpreter.languages.has(language)) {
     return :no_speaker
   }
 
-  if blank.openings(id, any_time).is_empty() { return :interpreters_away }
-
-  teacher_gaps = clock.intersect(booked.gaps(request.teacher), family.free)
-  if not has_room(evening, teacher_gaps, length) { return :teacher_full }
-  shared = booked.shared_times(request, any_time)
-  if not has_room(evening, shared, length) { return :family_busy }
-  if blank.openings(id, shared).is_empty() { return :interpreters_away }
-  if booked.openings(id, any_time).is_empty() { return :interpreters_busy }
-  if booked.openings(id, booked.stretches(request.family)).is_empty() { return :kept_apart }
-  panic("the planner leaves no request unmet that has an opening")
+  if not has_cover(evening, family, slots.common) { return :interpreters_away }
+  if slots.teacher_gaps.is_empty() { return :teacher_full }
+  prove gaps.is_teacher_gap(evening, schedule.appointments, id, slots.teacher_gaps[0])
+  if slots.can_meet.is_empty() { return :family_busy }
+  prove gaps.can_meet(evening, schedule.appointments, id, slots.can_meet[0])
+  if not has_cover(evening, family, slots.can_meet) { return :interpreters_away }
+  if slots.can_talk.is_empty() { return :interpreters_busy }
+  prove gaps.can_talk(evening, schedule.appointments, id, slots.can_talk[0])
+  proof gaps.none_is_open(evening, schedule.appointments, id)
+  :kept_apart
 }
 
 pub fn explain_unmet(schedule: Schedule) -> List<(RequestId, Reason)> {
-  blank = Timetable.new(schedule.evening)
-  var booked = Timetable.new(schedule.evening)
-  for meeting in schedule.appointments { booked.book(meeting) }
-  schedule.unmet.map(id => (id, reason_for(id, blank, booked)))
+  claim result.map(((id, _)) => id) == schedule.unmet
+  claim every (id, reason) in result {
+    is_true(reason, schedule.evening, schedule.appointments, id)
+  }
+
+  schedule.unmet.map(id => (id, reason_for(schedule, id)))
 }

@@ -1,4 +1,4 @@
-import ./evening { Appointment, InterpreterId }
+import ./clock { Span }
 import ./planner
 import ./samples
 

@@ -17,6 +17,9 @@ pub type Schedule {
     rules.mentions(@appointments, @unmet, request) == 1
   }
   claim every id in @unmet { Int(id) < @evening.requests.size }
+  claim every id in @unmet {
+    every meeting in @appointments { meeting.request != id }
+  }
 
 // Returns none if the appointments break a rule, or leave a gap that an unmet request would fit.
 pub fn Schedule.approve(take evening: Evening, take appointments: List<Appointment>) -> Schedule? {

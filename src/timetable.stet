@@ -134,7 +134,7 @@ fn Timetable.take_out_diary(self, edit spans: List<Span>, diary: [Appointment], 
 }
 
 // The times when the teacher is free and has no meeting.
-pub fn Timetable.gaps(self, teacher: TeacherId) -> List<Span> {
+fn Timetable.gaps(self, teacher: TeacherId) -> List<Span> {
   var gaps = copy @evening.teachers[teacher].free
   for meeting in @teachers[teacher] {
     clock.take_out(edit gaps, meeting.time.start, meeting.time.end)
@@ -144,7 +144,7 @@ pub fn Timetable.gaps(self, teacher: TeacherId) -> List<Span> {
 }
 
 // The times within `allowed` when the teacher and the family could both be in the teacher's room.
-pub fn Timetable.shared_times(self, request: Request, allowed: [Span]) -> List<Span> {
+fn Timetable.shared_times(self, request: Request, allowed: [Span]) -> List<Span> {
   family_times = clock.intersect(@evening.families[request.family].free, allowed)
   var shared = clock.intersect(@gaps(request.teacher), family_times)
   @take_out_diary(edit shared, @families[request.family], @evening.teachers[request.teacher].room)
@@ -198,12 +198,7 @@ pub fn Timetable.thrifty(self, id: RequestId, openings: [Opening]) -> List<Openi
   thrifty
 }
 
-pub fn opening_in(
-  evening: Evening,
-  span: Span,
-  length: Int,
-  interpreter: InterpreterId?,
-) -> Opening? {
+fn opening_in(evening: Evening, span: Span, length: Int, interpreter: InterpreterId?) -> Opening? {
   first = evening.step_at_or_after(span.start)
   last = evening.step_at_or_before(span.end - length)
   if first <= last { Opening { first, last, interpreter } } else { none }

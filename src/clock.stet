@@ -41,10 +41,32 @@ pub fn parse_span(text: Str) -> Span? {
   if start < end { Span { start, end } } else { none }
 }
 
+pub spec fn includes(spans: [Span], minute: Int) -> Bool {
+  any span in spans { span.start <= minute < span.end }
+}
+
+// In order, and with a gap between any two.
+pub spec fn is_spaced(spans: [Span]) -> Bool {
+  every i in 0..spans.size {
+    every j in 0..i { spans[j].end < spans[i].start }
+  }
+}
+
 // Sorts the spans, and joins those that touch or overlap, so that a meeting can run across a join.
 pub fn merge(spans: [Span]) -> List<Span> {
+  claim is_spaced(result)
+  claim every minute: Int { includes(result, minute) == includes(spans, minute) }
+
+  sorted = spans.sorted_by(span => span.start)
   var merged = List<Span>()
-  for span in spans.sorted_by(span => span.start) {
+  for at, span in sorted {
+    invariant is_spaced(merged)
+    invariant every done in merged {
+      every later in sorted[at..] { done.start <= later.start }
+    }
+
+    invariant every minute: Int { includes(merged, minute) == includes(sorted[..at], minute) }
+
     if merged.last() is some(last) and span.start <= last.end {
       merged[merged.size - 1] = Span { start: last.start, end: max(last.end, span.end) }
     } else {

@@ -23,6 +23,12 @@ pub fn Field.items(self) -> List<Str> {
 }
 
 pub fn Section.optional(self, key: Str) -> Field? {
+  claim if succeeds {
+    every field: Field {
+      (result == field) == (@fields.has(field) and field.key.equals_no_case_ascii(key))
+    }
+  }
+
   found = @fields.filter(field => field.key.equals_no_case_ascii(key))
   if found.get(1) is some(second) {
     fail second.mistake("\"{key}\" was already given on line {found[0].line}")

@@ -6,6 +6,7 @@ import ./evening {
   Evening, Family, FamilyId, Interpreter, LanguageId, Length, Request, Room, RoomId, Teacher,
   TeacherId,
 }
+import ./meaning
 import ./outline { Field, Mistake, Section }
 
 const default_separation = 5
@@ -56,11 +57,21 @@ fn read_span(text: Str, field: Field) -> Span {
 }
 
 fn read_free(section: Section, hours: Span) -> List<Span> {
+  claim if succeeds { meaning.gives_free_times(section, hours, result) }
+
   field = section.optional("free") else return [hours]
   if field.value.equals_no_case_ascii("none") { return [] }
 
+  items = field.items()
   var spans = List<Span>()
-  for item in field.items() {
+  for at, item in items {
+    invariant every minute: Int {
+      clock.includes(spans, minute)
+        == (hours.start <= minute < hours.end and any done in items[..at] {
+          clock.parse_span(done) is some(span) and span.start <= minute < span.end
+        })
+    }
+
     span = read_span(item, field)
 
     // This is most likely 5:00 typed for 17:00, which would otherwise lose the whole visit.

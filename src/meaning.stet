@@ -1,7 +1,9 @@
 // What the lines of the office's file mean, stated for the prover. None of this runs. It takes on
 // trust how a line is cut into items, how a span is read, and when two names are the same.
 
+import unicode
 import ./clock { Span }
+import ./evening { Room }
 import ./outline { Field, Section }
 
 pub spec fn lists_minute(field: Field, minute: Int) -> Bool {
@@ -24,5 +26,55 @@ pub spec fn is_free_at(section: Section, hours: Span, minute: Int) -> Bool {
 pub spec fn gives_free_times(section: Section, hours: Span, free: [Span]) -> Bool {
   clock.is_spaced(free) and every minute: Int {
     clock.includes(free, minute) == is_free_at(section, hours, minute)
+  }
+}
+
+pub spec fn is_same_name(one: Str, other: Str) -> Bool {
+  unicode.name_key(one) == unicode.name_key(other)
+}
+
+pub spec fn has_name(field: Field, name: Str) -> Bool {
+  field.items() returns items and any item in items { is_same_name(item, name) }
+}
+
+// The section has a line with this key, and the name is in its list.
+pub spec fn lists(section: Section, key: Str, name: Str) -> Bool {
+  any field in section.fields {
+    field.key.equals_no_case_ascii(key) and has_name(field, name)
+  }
+}
+
+pub spec fn is_minutes(field: Field, minutes: Int) -> Bool {
+  field.value.parse_digits(10) is some(number) and number == minutes
+}
+
+// A "walk" section holds both ways.
+pub spec fn joins(section: Section, one: Str, other: Str) -> Bool {
+  (lists(section, "from", one) and lists(section, "to", other))
+    or (lists(section, "from", other) and lists(section, "to", one))
+}
+
+// Every section that joins the two rooms gives this time. If none does, it's the usual walk.
+pub spec fn gives_walk(
+  sections: [Section],
+  usual: Int,
+  one: Str,
+  other: Str,
+  minutes: Int,
+) -> Bool {
+  (every section in sections {
+    if joins(section, one, other) { is_minutes(section.heading, minutes) }
+  }) and (minutes == usual or any section in sections { joins(section, one, other) })
+}
+
+pub spec fn gives_walks(sections: [Section], usual: Int, rooms: [Room]) -> Bool {
+  every a, room in rooms {
+    room.walks.size == rooms.size and every b, other in rooms {
+      if a == b {
+        room.walks[b] == 0
+      } else {
+        gives_walk(sections, usual, room.name, other.name, room.walks[b])
+      }
+    }
   }
 }

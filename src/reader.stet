@@ -13,16 +13,39 @@ const default_separation = 5
 
 // Numbers the names of one kind of thing in the order they were added, ignoring their case.
 type Names { noun: Text, typed: List<Text> = [], positions: Map<Text, Size> = Map() }
+  claim every at, name in @typed { @positions.get(unicode.name_key(name)) == at }
+  claim every key, at in @positions { at < @typed.size and unicode.name_key(@typed[at]) == key }
 
 fn Names.find_or_add(edit self, name: Str) -> Size {
+  claim result < @typed.size and meaning.is_same_name(name, @typed[result])
+  claim @typed == old @typed or (@typed == old @typed + [name] and result == old @typed.size)
+
   position = @positions.get_or_insert(unicode.name_key(name), @typed.size)
   if position == @typed.size { @typed.push(name) }
   position
 }
 
 fn Names.find(self, name: Str, field: Field) -> Size {
+  claim if succeeds {
+    result < @typed.size
+      and every at, typed in @typed { (at == result) == meaning.is_same_name(name, typed) }
+  }
+
   @positions.get(unicode.name_key(name))
     else fail field.mistake("there's no {@noun} called \"{name}\"")
+}
+
+// The position of each name in the field's list.
+fn Names.find_all(self, field: Field) -> List<Size> {
+  claim if succeeds {
+    every at in result { at < @typed.size }
+  }
+
+  claim if succeeds {
+    every at, typed in @typed { result.has(at) == meaning.has_name(field, typed) }
+  }
+
+  field.items().map(name => @find(name, field))
 }
 
 // The sections' names, which have to differ, or two people would get the same sheet.
@@ -167,24 +190,93 @@ fn read_separate(
   others.map(other => (family, other))
 }
 
+// The walks that the file gives, by the rooms' positions, with the lower first.
+type Walks = Map<(Size, Size), Minutes>
+
+spec fn is_between(pair: (Size, Size), these: [Size], those: [Size]) -> Bool {
+  pair.0 < pair.1
+    and ((these.has(pair.0) and those.has(pair.1)) or (these.has(pair.1) and those.has(pair.0)))
+}
+
+spec fn is_updated(
+  before: Walks,
+  after: Walks,
+  pair: (Size, Size),
+  minutes: Minutes,
+  is_named: Bool,
+) -> Bool {
+  if is_named {
+    after.get(pair) == minutes and (before.get(pair) else minutes) == minutes
+  } else {
+    after.get(pair) == before.get(pair)
+  }
+}
+
 // Each "walk" section gives the time, both ways, between its "from" rooms and its "to" rooms.
-fn read_rooms(names: Names, usual_walk: Minutes, sections: [Section]) -> List<Room> {
-  var given = Map<(Size, Size), Minutes>()
-  for section in sections {
-    section.allow_only(["from", "to"])
-    minutes = read_minutes(section.heading)
-    from = section.required("from")
-    to = section.required("to")
-    origins = from.items().map(name => names.find(name, from))
-    destinations = to.items().map(name => names.find(name, to))
-    for a in origins {
-      for b in destinations {
-        if a != b and given.get_or_insert((min(a, b), max(a, b)), minutes) != minutes {
-          walk = "the walk from {names.typed[a]} to {names.typed[b]}"
-          fail section.heading.mistake("{walk} was already given a different time")
+fn read_walk(section: Section, names: Names, edit given: Walks) {
+  claim if succeeds {
+    every b, other in names.typed {
+      every a, one in names.typed[..b] {
+        if meaning.joins(section, one, other) {
+          given.get((a, b)) is some(minutes)
+            and meaning.is_minutes(section.heading, minutes)
+            and ((old given).get((a, b)) else minutes) == minutes
+        } else {
+          given.get((a, b)) == (old given).get((a, b))
         }
       }
     }
+  }
+
+  section.allow_only(["from", "to"])
+  minutes = read_minutes(section.heading)
+  from = section.required("from")
+  to = section.required("to")
+  origins = names.find_all(from)
+  destinations = names.find_all(to)
+  for i, a in origins {
+    invariant every pair: (Size, Size) {
+      is_updated(old given, given, pair, minutes, is_between(pair, origins[..i], destinations))
+    }
+
+    for j, b in destinations {
+      invariant every pair: (Size, Size) {
+        is_updated(
+          old given,
+          given,
+          pair,
+          minutes,
+          is_between(pair, origins[..i], destinations) or is_between(pair, [a], destinations[..j]),
+        )
+      }
+
+      if a != b and given.get_or_insert((min(a, b), max(a, b)), minutes) != minutes {
+        walk = "the walk from {names.typed[a]} to {names.typed[b]}"
+        fail section.heading.mistake("{walk} was already given a different time")
+      }
+    }
+  }
+}
+
+fn read_rooms(names: Names, usual_walk: Minutes, sections: [Section]) -> List<Room> {
+  claim if succeeds { result.map(room => room.name) == names.typed }
+  claim if succeeds { meaning.gives_walks(sections, usual_walk, result) }
+
+  var given: Walks = Map()
+  for at, section in sections {
+    invariant every b, other in names.typed {
+      every a, one in names.typed[..b] {
+        meaning.gives_walk(
+          sections[..at],
+          usual_walk,
+          one,
+          other,
+          given.get((a, b)) else usual_walk,
+        ) and given.has((a, b)) == any done in sections[..at] { meaning.joins(done, one, other) }
+      }
+    }
+
+    read_walk(section, names, edit given)
   }
 
   count = names.typed.size

@@ -3,8 +3,8 @@
 
 import unicode
 import ./clock { Span }
-import ./evening { Room }
-import ./outline { Field, Section }
+import ./evening { Evening, Family, FamilyId, Interpreter, Room, Teacher }
+import ./outline { Field, Kind, Section }
 
 pub spec fn lists_minute(field: Field, minute: Int) -> Bool {
   field.items() returns items and any item in items {
@@ -77,4 +77,79 @@ pub spec fn gives_walks(sections: [Section], usual: Int, rooms: [Room]) -> Bool 
       }
     }
   }
+}
+
+pub spec fn asks_to_be_apart(sections: [Section], one: FamilyId, other: FamilyId) -> Bool {
+  sections.get(Int(one)) is some(asker)
+    and sections.get(Int(other)) is some(named)
+    and lists(asker, "apart from", named.heading.value)
+}
+
+pub spec fn gives_pairs(sections: [Section], pairs: [(FamilyId, FamilyId)]) -> Bool {
+  every pair: (FamilyId, FamilyId) {
+    pairs.has(pair) == asks_to_be_apart(sections, pair.0, pair.1)
+  }
+}
+
+pub spec fn line(section: Section, key: Str) -> Field? {
+  section.fields.first_where(field => field.key.equals_no_case_ascii(key))
+}
+
+pub spec fn gives_minutes(section: Section, key: Str, usual: Int, minutes: Int) -> Bool {
+  if line(section, key) is some(field) { is_minutes(field, minutes) } else { minutes == usual }
+}
+
+pub spec fn gives_settings(section: Section, evening: Evening) -> Bool {
+  line(section, "hours") is some(hours)
+    and clock.parse_span(hours.value) == evening.hours
+    and gives_minutes(section, "step", 1, evening.step)
+    and gives_minutes(section, "separation", 5, evening.separation)
+}
+
+pub spec fn gives_teacher(section: Section, hours: Span, teacher: Teacher) -> Bool {
+  teacher.name == section.heading.value and gives_free_times(section, hours, teacher.free)
+}
+
+pub spec fn gives_interpreter(section: Section, hours: Span, interpreter: Interpreter) -> Bool {
+  interpreter.name == section.heading.value and gives_free_times(section, hours, interpreter.free)
+}
+
+pub spec fn gives_family(section: Section, hours: Span, family: Family) -> Bool {
+  family.name == section.heading.value and gives_free_times(section, hours, family.free)
+}
+
+pub spec fn gives_teachers(sections: [Section], hours: Span, teachers: [Teacher]) -> Bool {
+  teachers.size == sections.size
+    and every at, teacher in teachers { gives_teacher(sections[at], hours, teacher) }
+}
+
+pub spec fn gives_interpreters(
+  sections: [Section],
+  hours: Span,
+  interpreters: [Interpreter],
+) -> Bool {
+  interpreters.size == sections.size and every at, interpreter in interpreters {
+    gives_interpreter(sections[at], hours, interpreter)
+  }
+}
+
+pub spec fn gives_families(sections: [Section], hours: Span, families: [Family]) -> Bool {
+  families.size == sections.size
+    and every at, family in families { gives_family(sections[at], hours, family) }
+}
+
+pub spec fn of_kind(sections: [Section], kind: Kind) -> [Section] {
+  sections.filter(section => section.kind == kind)
+}
+
+pub spec fn gives_evening(sections: [Section], evening: Evening) -> Bool {
+  of_kind(sections, :evening) is [settings]
+    and gives_settings(settings, evening)
+    and line(settings, "walking") is some(walking)
+    and walking.value.parse_digits(10) is some(usual_walk)
+    and gives_walks(of_kind(sections, :walk), usual_walk, evening.rooms)
+    and gives_teachers(of_kind(sections, :teacher), evening.hours, evening.teachers)
+    and gives_interpreters(of_kind(sections, :interpreter), evening.hours, evening.interpreters)
+    and gives_families(of_kind(sections, :family), evening.hours, evening.families)
+    and gives_pairs(of_kind(sections, :family), evening.separate)
 }

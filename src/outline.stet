@@ -24,6 +24,10 @@ pub fn Field.items(self) -> List<Str> {
 
 pub fn Section.optional(self, key: Str) -> Field? {
   claim if succeeds {
+    result == @fields.first_where(field => field.key.equals_no_case_ascii(key))
+  }
+
+  claim if succeeds {
     every field: Field {
       (result == field) == (@fields.has(field) and field.key.equals_no_case_ascii(key))
     }

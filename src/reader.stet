@@ -7,7 +7,7 @@ import ./evening {
   TeacherId,
 }
 import ./meaning
-import ./outline { Field, Mistake, Section }
+import ./outline { Field, Kind, Mistake, Section }
 
 const default_separation = 5
 
@@ -50,8 +50,14 @@ fn Names.find_all(self, field: Field) -> List<Size> {
 
 // The sections' names, which have to differ, or two people would get the same sheet.
 fn names_of(noun: Str, sections: [Section]) -> Names {
+  claim if succeeds {
+    result.typed == sections.map(section => section.heading.value)
+  }
+
   var names = Names { noun }
   for index, section in sections {
+    invariant names.typed == sections[..index].map(done => done.heading.value)
+
     position = names.find_or_add(section.heading.value)
     if position != index {
       earlier = sections[position].heading
@@ -115,6 +121,8 @@ fn read_name(field: Field) -> Text {
 }
 
 fn read_teacher(section: Section, hours: Span, usual_length: Length, edit rooms: Names) -> Teacher {
+  claim if succeeds { meaning.gives_teacher(section, hours, result) }
+
   section.allow_only(["room", "free", "minutes"])
   Teacher {
     name: read_name(section.heading),
@@ -128,7 +136,27 @@ fn read_teacher(section: Section, hours: Span, usual_length: Length, edit rooms:
   }
 }
 
+fn read_teachers(
+  sections: [Section],
+  hours: Span,
+  usual_length: Length,
+  edit rooms: Names,
+) -> List<Teacher> {
+  claim if succeeds { meaning.gives_teachers(sections, hours, result) }
+
+  var teachers = List<Teacher>()
+  for at, section in sections {
+    invariant meaning.gives_teachers(sections[..at], hours, teachers)
+
+    teachers.push(read_teacher(section, hours, usual_length, edit rooms))
+  }
+
+  teachers
+}
+
 fn read_interpreter(section: Section, hours: Span, edit languages: Names) -> Interpreter {
+  claim if succeeds { meaning.gives_interpreter(section, hours, result) }
+
   section.allow_only(["speaks", "free"])
   speaks = section.required("speaks")
   Interpreter {
@@ -138,6 +166,20 @@ fn read_interpreter(section: Section, hours: Span, edit languages: Names) -> Int
   }
 }
 
+fn read_interpreters(sections: [Section], hours: Span, edit languages: Names) -> List<Interpreter> {
+  claim if succeeds { meaning.gives_interpreters(sections, hours, result) }
+
+  _ = names_of("interpreter", sections)
+  var interpreters = List<Interpreter>()
+  for at, section in sections {
+    invariant meaning.gives_interpreters(sections[..at], hours, interpreters)
+
+    interpreters.push(read_interpreter(section, hours, edit languages))
+  }
+
+  interpreters
+}
+
 // Returns the child's name, if this is a line such as "Linh sees: Ms Okafor".
 fn child_named_by(field: Field) -> Str? {
   (child, some(verb)) = field.key.cut_last(' ') else return none
@@ -145,6 +187,8 @@ fn child_named_by(field: Field) -> Str? {
 }
 
 fn read_family(section: Section, hours: Span, edit languages: Names) -> Family {
+  claim if succeeds { meaning.gives_family(section, hours, result) }
+
   details = section.fields.filter(field => child_named_by(field) is none)
   Section { ..section, fields: details }.allow_only([
     "free", "language", "apart from", "CHILD sees",
@@ -184,10 +228,52 @@ fn read_separate(
   family: FamilyId,
   families: Names,
 ) -> List<(FamilyId, FamilyId)> {
+  claim if succeeds {
+    every pair: (FamilyId, FamilyId) {
+      result.has(pair)
+        == (pair.0 == family
+          and families.typed.get(Int(pair.1)) is some(name)
+          and meaning.lists(section, "apart from", name))
+    }
+  }
+
   field = section.optional("apart from") else return []
-  others = field.items().map(name => FamilyId(families.find(name, field)))
+  others = families.find_all(field).map(at => FamilyId(at))
   if others.has(family) { fail field.mistake("a family can't be apart from itself") }
   others.map(other => (family, other))
+}
+
+data Households {
+  families: List<Family>,
+  requests: List<Request>,
+  separate: List<(FamilyId, FamilyId)>,
+}
+
+fn read_households(
+  sections: [Section],
+  hours: Span,
+  teachers: Names,
+  edit languages: Names,
+) -> Households {
+  claim if succeeds { meaning.gives_families(sections, hours, result.families) }
+  claim if succeeds { meaning.gives_pairs(sections, result.separate) }
+
+  names = names_of("family", sections)
+  var families = List<Family>(), requests = List<Request>()
+  var separate = List<(FamilyId, FamilyId)>()
+  for index, section in sections {
+    invariant meaning.gives_families(sections[..index], hours, families)
+    invariant every pair: (FamilyId, FamilyId) {
+      separate.has(pair)
+        == (Int(pair.0) < index and meaning.asks_to_be_apart(sections, pair.0, pair.1))
+    }
+
+    families.push(read_family(section, hours, edit languages))
+    requests.append(read_requests(section, FamilyId(index), teachers))
+    separate.append(read_separate(section, FamilyId(index), names))
+  }
+
+  Households { families, requests, separate }
 }
 
 // The walks that the file gives, by the rooms' positions, with the lower first.
@@ -288,8 +374,16 @@ fn read_rooms(names: Names, usual_walk: Minutes, sections: [Section]) -> List<Ro
   })
 }
 
+fn of_kind(sections: [Section], kind: Kind) -> List<Section> {
+  claim result == meaning.of_kind(sections, kind)
+
+  sections.filter(section => section.kind == kind)
+}
+
 fn only_evening(sections: [Section]) -> Section {
-  found = sections.filter(section => section.kind is :evening)
+  claim if succeeds { meaning.of_kind(sections, :evening) == [result] }
+
+  found = of_kind(sections, :evening)
   if found.get(1) is some(second) {
     fail second.heading.mistake("a file can have only one evening")
   }
@@ -297,8 +391,9 @@ fn only_evening(sections: [Section]) -> Section {
   found.first() else fail Mistake { line: 1, message: "the file has no \"evening:\" section" }
 }
 
-pub fn read_evening(file: [u8]) -> Evening {
-  sections = outline.parse(file)
+fn read_sections(sections: [Section]) -> Evening {
+  claim if succeeds { meaning.gives_evening(sections, result) }
+
   settings = only_evening(sections)
   settings.allow_only(["hours", "minutes", "walking", "step", "separation"])
   hours_field = settings.required("hours")
@@ -309,26 +404,14 @@ pub fn read_evening(file: [u8]) -> Evening {
   separation =
     settings.optional("separation").map(field => read_minutes(field)) else default_separation
 
-  teacher_sections = sections.filter(section => section.kind is :teacher)
+  teacher_sections = of_kind(sections, :teacher)
   teacher_names = names_of("teacher", teacher_sections)
-  var room_names = Names { noun: "teacher's room" }
-  teachers = teacher_sections.map(each => read_teacher(each, hours, usual_length, edit room_names))
-  rooms = read_rooms(room_names, usual_walk, sections.filter(section => section.kind is :walk))
-
-  interpreter_sections = sections.filter(section => section.kind is :interpreter)
-  _ = names_of("interpreter", interpreter_sections)
-  var languages = Names { noun: "language" }
-  interpreters = interpreter_sections.map(each => read_interpreter(each, hours, edit languages))
-
-  family_sections = sections.filter(section => section.kind is :family)
-  family_names = names_of("family", family_sections)
-  var families = List<Family>(), requests = List<Request>()
-  var separate = List<(FamilyId, FamilyId)>()
-  for index, section in family_sections {
-    families.push(read_family(section, hours, edit languages))
-    requests.append(read_requests(section, FamilyId(index), teacher_names))
-    separate.append(read_separate(section, FamilyId(index), family_names))
-  }
+  var room_names = Names { noun: "teacher's room" }, languages = Names { noun: "language" }
+  teachers = read_teachers(teacher_sections, hours, usual_length, edit room_names)
+  rooms = read_rooms(room_names, usual_walk, of_kind(sections, :walk))
+  interpreters = read_interpreters(of_kind(sections, :interpreter), hours, edit languages)
+  Households { families, requests, separate } =
+    read_households(of_kind(sections, :family), hours, teacher_names, edit languages)
 
   Evening {
     title: settings.heading.value,
@@ -343,4 +426,12 @@ pub fn read_evening(file: [u8]) -> Evening {
     requests,
     separate,
   }
+}
+
+pub fn read_evening(file: [u8]) -> Evening {
+  claim if succeeds {
+    outline.parse(file) returns sections and meaning.gives_evening(sections, result)
+  }
+
+  read_sections(outline.parse(file))
 }

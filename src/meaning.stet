@@ -106,36 +106,86 @@ pub spec fn gives_settings(section: Section, evening: Evening) -> Bool {
     and gives_minutes(section, "separation", 5, evening.separation)
 }
 
-pub spec fn gives_teacher(section: Section, hours: Span, teacher: Teacher) -> Bool {
-  teacher.name == section.heading.value and gives_free_times(section, hours, teacher.free)
+// Rooms and languages are told apart by their positions, so none can be listed twice.
+pub spec fn has_no_repeats(names: [Text]) -> Bool {
+  every i in 0..names.size {
+    every j in 0..i { not is_same_name(names[i], names[j]) }
+  }
 }
 
-pub spec fn gives_interpreter(section: Section, hours: Span, interpreter: Interpreter) -> Bool {
-  interpreter.name == section.heading.value and gives_free_times(section, hours, interpreter.free)
+pub spec fn is_named(names: [Text], position: Int, typed: Str) -> Bool {
+  names.get(position) is some(name) and is_same_name(typed, name)
 }
 
-pub spec fn gives_family(section: Section, hours: Span, family: Family) -> Bool {
-  family.name == section.heading.value and gives_free_times(section, hours, family.free)
+pub spec fn gives_teacher(
+  section: Section,
+  hours: Span,
+  usual_length: Int,
+  rooms: [Text],
+  teacher: Teacher,
+) -> Bool {
+  teacher.name == section.heading.value
+    and gives_free_times(section, hours, teacher.free)
+    and gives_minutes(section, "minutes", usual_length, teacher.meeting_length)
+    and line(section, "room") is some(room)
+    and is_named(rooms, Int(teacher.room), room.value)
 }
 
-pub spec fn gives_teachers(sections: [Section], hours: Span, teachers: [Teacher]) -> Bool {
-  teachers.size == sections.size
-    and every at, teacher in teachers { gives_teacher(sections[at], hours, teacher) }
+pub spec fn gives_interpreter(
+  section: Section,
+  hours: Span,
+  languages: [Text],
+  interpreter: Interpreter,
+) -> Bool {
+  interpreter.name == section.heading.value
+    and gives_free_times(section, hours, interpreter.free)
+    and line(section, "speaks") is some(speaks)
+    and speaks.items() returns items
+    and items.size == interpreter.languages.size
+    and every at, id in interpreter.languages { is_named(languages, Int(id), items[at]) }
+}
+
+pub spec fn gives_family(section: Section, hours: Span, languages: [Text], family: Family) -> Bool {
+  family.name == section.heading.value
+    and gives_free_times(section, hours, family.free)
+    and if line(section, "language") is some(needed) {
+      family.language is some(id) and is_named(languages, Int(id), needed.value)
+    } else {
+      family.language is none
+    }
+}
+
+pub spec fn gives_teachers(
+  sections: [Section],
+  hours: Span,
+  usual_length: Int,
+  rooms: [Text],
+  teachers: [Teacher],
+) -> Bool {
+  teachers.size == sections.size and every at, teacher in teachers {
+    gives_teacher(sections[at], hours, usual_length, rooms, teacher)
+  }
 }
 
 pub spec fn gives_interpreters(
   sections: [Section],
   hours: Span,
+  languages: [Text],
   interpreters: [Interpreter],
 ) -> Bool {
   interpreters.size == sections.size and every at, interpreter in interpreters {
-    gives_interpreter(sections[at], hours, interpreter)
+    gives_interpreter(sections[at], hours, languages, interpreter)
   }
 }
 
-pub spec fn gives_families(sections: [Section], hours: Span, families: [Family]) -> Bool {
+pub spec fn gives_families(
+  sections: [Section],
+  hours: Span,
+  languages: [Text],
+  families: [Family],
+) -> Bool {
   families.size == sections.size
-    and every at, family in families { gives_family(sections[at], hours, family) }
+    and every at, family in families { gives_family(sections[at], hours, languages, family) }
 }
 
 pub spec fn of_kind(sections: [Section], kind: Kind) -> [Section] {
@@ -143,13 +193,18 @@ pub spec fn of_kind(sections: [Section], kind: Kind) -> [Section] {
 }
 
 pub spec fn gives_evening(sections: [Section], evening: Evening) -> Bool {
+  hours = evening.hours
+  rooms = evening.rooms.map(room => room.name)
+  languages = evening.languages
   of_kind(sections, :evening) is [settings]
     and gives_settings(settings, evening)
-    and line(settings, "walking") is some(walking)
-    and walking.value.parse_digits(10) is some(usual_walk)
+    and line(settings, "minutes")?.value.parse_digits(10) is some(usual_length)
+    and line(settings, "walking")?.value.parse_digits(10) is some(usual_walk)
+    and has_no_repeats(rooms)
+    and has_no_repeats(languages)
     and gives_walks(of_kind(sections, :walk), usual_walk, evening.rooms)
-    and gives_teachers(of_kind(sections, :teacher), evening.hours, evening.teachers)
-    and gives_interpreters(of_kind(sections, :interpreter), evening.hours, evening.interpreters)
-    and gives_families(of_kind(sections, :family), evening.hours, evening.families)
+    and gives_teachers(of_kind(sections, :teacher), hours, usual_length, rooms, evening.teachers)
+    and gives_interpreters(of_kind(sections, :interpreter), hours, languages, evening.interpreters)
+    and gives_families(of_kind(sections, :family), hours, languages, evening.families)
     and gives_pairs(of_kind(sections, :family), evening.separate)
 }

@@ -18,6 +18,7 @@ type Names { noun: Text, typed: List<Text> = [], positions: Map<Text, Size> = Ma
 
 fn Names.find_or_add(edit self, name: Str) -> Size {
   claim result < @typed.size and meaning.is_same_name(name, @typed[result])
+  claim (old @typed).is_prefix_of(@typed)
   claim @typed == old @typed or (@typed == old @typed + [name] and result == old @typed.size)
 
   position = @positions.get_or_insert(unicode.name_key(name), @typed.size)
@@ -121,7 +122,10 @@ fn read_name(field: Field) -> Text {
 }
 
 fn read_teacher(section: Section, hours: Span, usual_length: Length, edit rooms: Names) -> Teacher {
-  claim if succeeds { meaning.gives_teacher(section, hours, result) }
+  claim (old rooms.typed).is_prefix_of(rooms.typed)
+  claim if succeeds {
+    meaning.gives_teacher(section, hours, usual_length, rooms.typed, result)
+  }
 
   section.allow_only(["room", "free", "minutes"])
   Teacher {
@@ -142,11 +146,13 @@ fn read_teachers(
   usual_length: Length,
   edit rooms: Names,
 ) -> List<Teacher> {
-  claim if succeeds { meaning.gives_teachers(sections, hours, result) }
+  claim if succeeds {
+    meaning.gives_teachers(sections, hours, usual_length, rooms.typed, result)
+  }
 
   var teachers = List<Teacher>()
   for at, section in sections {
-    invariant meaning.gives_teachers(sections[..at], hours, teachers)
+    invariant meaning.gives_teachers(sections[..at], hours, usual_length, rooms.typed, teachers)
 
     teachers.push(read_teacher(section, hours, usual_length, edit rooms))
   }
@@ -154,25 +160,45 @@ fn read_teachers(
   teachers
 }
 
+fn language_ids(names: [Str], edit languages: Names) -> List<LanguageId> {
+  claim (old languages.typed).is_prefix_of(languages.typed) and result.size == names.size
+  claim every at, id in result { meaning.is_named(languages.typed, Int(id), names[at]) }
+
+  var ids = List<LanguageId>()
+  for index, name in names {
+    invariant (old languages.typed).is_prefix_of(languages.typed) and ids.size == index
+    invariant every at, id in ids { meaning.is_named(languages.typed, Int(id), names[at]) }
+
+    ids.push(LanguageId(languages.find_or_add(name)))
+  }
+
+  ids
+}
+
 fn read_interpreter(section: Section, hours: Span, edit languages: Names) -> Interpreter {
-  claim if succeeds { meaning.gives_interpreter(section, hours, result) }
+  claim (old languages.typed).is_prefix_of(languages.typed)
+  claim if succeeds {
+    meaning.gives_interpreter(section, hours, languages.typed, result)
+  }
 
   section.allow_only(["speaks", "free"])
   speaks = section.required("speaks")
   Interpreter {
     name: section.heading.value,
-    languages: speaks.items().map(name => LanguageId(languages.find_or_add(name))),
+    languages: language_ids(speaks.items(), edit languages),
     free: read_free(section, hours),
   }
 }
 
 fn read_interpreters(sections: [Section], hours: Span, edit languages: Names) -> List<Interpreter> {
-  claim if succeeds { meaning.gives_interpreters(sections, hours, result) }
+  claim if succeeds {
+    meaning.gives_interpreters(sections, hours, languages.typed, result)
+  }
 
   _ = names_of("interpreter", sections)
   var interpreters = List<Interpreter>()
   for at, section in sections {
-    invariant meaning.gives_interpreters(sections[..at], hours, interpreters)
+    invariant meaning.gives_interpreters(sections[..at], hours, languages.typed, interpreters)
 
     interpreters.push(read_interpreter(section, hours, edit languages))
   }
@@ -187,7 +213,10 @@ fn child_named_by(field: Field) -> Str? {
 }
 
 fn read_family(section: Section, hours: Span, edit languages: Names) -> Family {
-  claim if succeeds { meaning.gives_family(section, hours, result) }
+  claim (old languages.typed).is_prefix_of(languages.typed)
+  claim if succeeds {
+    meaning.gives_family(section, hours, languages.typed, result)
+  }
 
   details = section.fields.filter(field => child_named_by(field) is none)
   Section { ..section, fields: details }.allow_only([
@@ -255,14 +284,19 @@ fn read_households(
   teachers: Names,
   edit languages: Names,
 ) -> Households {
-  claim if succeeds { meaning.gives_families(sections, hours, result.families) }
+  claim (old languages.typed).is_prefix_of(languages.typed)
+  claim if succeeds {
+    meaning.gives_families(sections, hours, languages.typed, result.families)
+  }
+
   claim if succeeds { meaning.gives_pairs(sections, result.separate) }
 
   names = names_of("family", sections)
   var families = List<Family>(), requests = List<Request>()
   var separate = List<(FamilyId, FamilyId)>()
   for index, section in sections {
-    invariant meaning.gives_families(sections[..index], hours, families)
+    invariant meaning.gives_families(sections[..index], hours, languages.typed, families)
+    invariant (old languages.typed).is_prefix_of(languages.typed)
     invariant every pair: (FamilyId, FamilyId) {
       separate.has(pair)
         == (Int(pair.0) < index and meaning.asks_to_be_apart(sections, pair.0, pair.1))
@@ -410,8 +444,22 @@ fn read_sections(sections: [Section]) -> Evening {
   teachers = read_teachers(teacher_sections, hours, usual_length, edit room_names)
   rooms = read_rooms(room_names, usual_walk, of_kind(sections, :walk))
   interpreters = read_interpreters(of_kind(sections, :interpreter), hours, edit languages)
+  spec spoken = languages.typed
   Households { families, requests, separate } =
     read_households(of_kind(sections, :family), hours, teacher_names, edit languages)
+  proof more_languages(
+    meaning.of_kind(sections, :interpreter),
+    hours,
+    spoken,
+    languages.typed,
+    interpreters,
+  )
+  proof has_no_repeats(room_names)
+  proof has_no_repeats(languages)
+  prove meaning.gives_minutes(settings, "step", 1, step)
+  prove meaning.gives_minutes(settings, "separation", 5, separation)
+  prove meaning.line(settings, "minutes")?.value.parse_digits(10) is some(n) and n == usual_length
+  prove meaning.line(settings, "walking")?.value.parse_digits(10) is some(m) and m == usual_walk
 
   Evening {
     title: settings.heading.value,
@@ -434,4 +482,20 @@ pub fn read_evening(file: [u8]) -> Evening {
   }
 
   read_sections(outline.parse(file))
+}
+
+proof fn has_no_repeats(names: Names) { claim meaning.has_no_repeats(names.typed) }
+
+// A family can add a language that nobody speaks, which leaves the interpreters' as they were.
+proof fn more_languages(
+  sections: [Section],
+  hours: Span,
+  before: [Text],
+  after: [Text],
+  interpreters: [Interpreter],
+) {
+  require before.is_prefix_of(after)
+  require meaning.gives_interpreters(sections, hours, before, interpreters)
+
+  claim meaning.gives_interpreters(sections, hours, after, interpreters)
 }

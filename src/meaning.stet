@@ -3,7 +3,7 @@
 
 import unicode
 import ./clock { Span }
-import ./evening { Evening, Family, FamilyId, Interpreter, Room, Teacher }
+import ./evening { Evening, Family, FamilyId, Interpreter, Request, Room, Teacher }
 import ./outline { Field, Kind, Section }
 
 pub spec fn lists_minute(field: Field, minute: Int) -> Bool {
@@ -188,6 +188,32 @@ pub spec fn gives_families(
     and every at, family in families { gives_family(sections[at], hours, languages, family) }
 }
 
+// The line is "CHILD sees", and lists the request's teacher.
+pub spec fn asks_for(field: Field, teachers: [Text], request: Request) -> Bool {
+  field.key.cut_last(' ') is (child, some(verb))
+    and verb.equals_no_case_ascii("sees")
+    and child == request.child
+    and teachers.get(Int(request.teacher)) is some(teacher)
+    and has_name(field, teacher)
+}
+
+pub spec fn is_asked(sections: [Section], teachers: [Text], request: Request) -> Bool {
+  sections.get(Int(request.family)) is some(section)
+    and any field in section.fields { asks_for(field, teachers, request) }
+}
+
+pub spec fn has_each_once(requests: [Request]) -> Bool {
+  every i in 0..requests.size {
+    every j in 0..i { requests[i] != requests[j] }
+  }
+}
+
+pub spec fn gives_requests(sections: [Section], teachers: [Text], requests: [Request]) -> Bool {
+  has_each_once(requests) and every request: Request {
+    requests.has(request) == is_asked(sections, teachers, request)
+  }
+}
+
 pub spec fn of_kind(sections: [Section], kind: Kind) -> [Section] {
   sections.filter(section => section.kind == kind)
 }
@@ -195,6 +221,7 @@ pub spec fn of_kind(sections: [Section], kind: Kind) -> [Section] {
 pub spec fn gives_evening(sections: [Section], evening: Evening) -> Bool {
   hours = evening.hours
   rooms = evening.rooms.map(room => room.name)
+  teachers = of_kind(sections, :teacher).map(section => section.heading.value)
   languages = evening.languages
   of_kind(sections, :evening) is [settings]
     and gives_settings(settings, evening)
@@ -206,5 +233,6 @@ pub spec fn gives_evening(sections: [Section], evening: Evening) -> Bool {
     and gives_teachers(of_kind(sections, :teacher), hours, usual_length, rooms, evening.teachers)
     and gives_interpreters(of_kind(sections, :interpreter), hours, languages, evening.interpreters)
     and gives_families(of_kind(sections, :family), hours, languages, evening.families)
+    and gives_requests(of_kind(sections, :family), teachers, evening.requests)
     and gives_pairs(of_kind(sections, :family), evening.separate)
 }

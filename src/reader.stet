@@ -231,10 +231,46 @@ fn read_family(section: Section, hours: Span, edit languages: Names) -> Family {
 }
 
 fn read_requests(section: Section, family: FamilyId, teachers: Names) -> List<Request> {
+  claim if succeeds { meaning.has_each_once(result) }
+  claim if succeeds {
+    every request: Request {
+      result.has(request)
+        == (request.family == family
+          and any field in section.fields { meaning.asks_for(field, teachers.typed, request) })
+    }
+  }
+
   var requests = List<Request>(), asked = Set<(Text, TeacherId)>()
-  for field in section.fields {
+  for line, field in section.fields {
+    invariant meaning.has_each_once(requests)
+    invariant every request in requests {
+      asked.has((unicode.name_key(request.child), request.teacher))
+    }
+
+    invariant every request: Request {
+      requests.has(request)
+        == (request.family == family and any done in section.fields[..line] {
+          meaning.asks_for(done, teachers.typed, request)
+        })
+    }
+
     child = child_named_by(field) else continue
-    for name in field.items() {
+    names = field.items()
+    spec earlier = requests
+    for at, name in names {
+      invariant meaning.has_each_once(requests)
+      invariant every request in requests {
+        asked.has((unicode.name_key(request.child), request.teacher))
+      }
+
+      invariant every request: Request {
+        requests.has(request)
+          == (earlier.has(request)
+            or (request.family == family and request.child == child and any done in names[..at] {
+              meaning.is_named(teachers.typed, Int(request.teacher), done)
+            }))
+      }
+
       teacher = TeacherId(teachers.find(name, field))
       if not asked.add((unicode.name_key(child), teacher)) {
         fail field.mistake("{child} already has a request for {name}")
@@ -289,6 +325,10 @@ fn read_households(
     meaning.gives_families(sections, hours, languages.typed, result.families)
   }
 
+  claim if succeeds {
+    meaning.gives_requests(sections, teachers.typed, result.requests)
+  }
+
   claim if succeeds { meaning.gives_pairs(sections, result.separate) }
 
   names = names_of("family", sections)
@@ -297,6 +337,12 @@ fn read_households(
   for index, section in sections {
     invariant meaning.gives_families(sections[..index], hours, languages.typed, families)
     invariant (old languages.typed).is_prefix_of(languages.typed)
+    invariant meaning.has_each_once(requests)
+    invariant every request: Request {
+      requests.has(request)
+        == (Int(request.family) < index and meaning.is_asked(sections, teachers.typed, request))
+    }
+
     invariant every pair: (FamilyId, FamilyId) {
       separate.has(pair)
         == (Int(pair.0) < index and meaning.asks_to_be_apart(sections, pair.0, pair.1))

@@ -1,7 +1,10 @@
 // From an evening to its schedule.
 
 import ./chains
-import ./evening { Evening }
+import ./evening { Appointment, Evening, FamilyId }
+import ./meaning
+import ./outline { Section }
+import ./rules
 import ./schedule { Schedule }
 import ./timetable { Timetable }
 import ./visits
@@ -9,9 +12,85 @@ import ./visits
 pub const default_rounds = 300
 
 pub fn plan(evening: Evening, rounds: Size = default_rounds) -> Schedule {
+  claim result.evening == evening
+
   var board = Timetable.new(evening)
   visits.book_everyone(edit board)
   chains.improve(edit board, rounds)
   Schedule.approve(evening, board.appointments())
     else panic("the search only books meetings in their openings, and leaves no opening unused")
+}
+
+// The harms again, now in terms of what the office typed. These join the reader's proof to the
+// check's, so they'd fail if the two meant different things by a walk, a free time or a pair.
+
+pub proof fn nobody_is_called_while_away(
+  sections: [Section],
+  booked: Schedule,
+  meeting: Appointment,
+  minute: Int,
+) {
+  require meaning.gives_evening(sections, booked.evening)
+  require booked.appointments.has(meeting) and meeting.time.start <= minute < meeting.time.end
+
+  spec hours = booked.evening.hours
+  claim meaning.of_kind(sections, :family).get(Int(meeting.family)) is some(family)
+    and meaning.is_free_at(family, hours, minute)
+  claim meaning.of_kind(sections, :teacher).get(Int(meeting.teacher)) is some(teacher)
+    and meaning.is_free_at(teacher, hours, minute)
+  claim if meeting.interpreter is some(id) {
+    meaning.of_kind(sections, :interpreter).get(Int(id)) is some(interpreter)
+      and meaning.is_free_at(interpreter, hours, minute)
+  }
+}
+
+pub proof fn nobody_has_to_run(
+  sections: [Section],
+  booked: Schedule,
+  i: Size,
+  j: Size,
+  walk: Section,
+) {
+  require meaning.gives_evening(sections, booked.evening)
+  require meaning.of_kind(sections, :walk).has(walk)
+  require i < booked.appointments.size and j < booked.appointments.size and i != j
+
+  spec first = booked.appointments[i]
+  spec second = booked.appointments[j]
+  spec rooms = booked.evening.rooms
+  claim if first.time.start <= second.time.start
+      and rules.share_a_walker(first, second)
+      and first.room != second.room
+      and rooms.get(Int(first.room)) is some(from)
+      and rooms.get(Int(second.room)) is some(to)
+      and meaning.joins(walk, from.name, to.name) {
+    walk.heading.value.parse_digits(10) is some(minutes)
+      and first.time.end + minutes <= second.time.start
+  }
+
+  prove rules.can_both_happen(booked.evening, first, second) by { cases i < j }
+  if first.room != second.room
+      and rooms.get(Int(first.room)) is some(from)
+      and rooms.get(Int(second.room)) is some(to) {
+    if meaning.joins(walk, from.name, to.name) {
+      prove from.walks.get(Int(second.room)) is some(minutes)
+        and meaning.is_minutes(walk.heading, minutes)
+    }
+  }
+}
+
+pub proof fn asking_to_be_apart_is_enough(
+  sections: [Section],
+  booked: Schedule,
+  one: FamilyId,
+  other: FamilyId,
+  minute: Int,
+) {
+  require meaning.gives_evening(sections, booked.evening)
+  require meaning.asks_to_be_apart(meaning.of_kind(sections, :family), one, other)
+
+  claim not (schedule.is_at_school(booked, one, minute)
+    and schedule.is_at_school(booked, other, minute))
+
+  schedule.separate_households_never_meet(booked, one, other, minute)
 }

@@ -1,4 +1,4 @@
-import ./evening { Appointment, RequestId }
+import ./evening { RequestId }
 import ./samples
 
 type FewRounds = Size where it <= 3

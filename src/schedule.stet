@@ -81,7 +81,7 @@ pub proof fn nobody_is_in_two_meetings(schedule: Schedule, i: Size, j: Size, min
 }
 
 // A family is at school from the start of its first meeting to the end of its last.
-spec fn is_at_school(schedule: Schedule, family: FamilyId, minute: Int) -> Bool {
+pub spec fn is_at_school(schedule: Schedule, family: FamilyId, minute: Int) -> Bool {
   (any meeting in schedule.appointments {
     meeting.family == family and meeting.time.start <= minute
   })

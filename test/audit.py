@@ -1,0 +1,222 @@
+"""Audits the sheets that the built program prints.
+
+The audit knows only the made-up details and the printed text, so it also covers the cutting up of
+the file and the printing, which the proofs don't. It takes the meetings from the family slips,
+checks them against the rules, and then works out what every other line has to say.
+"""
+import itertools
+import os
+import re
+import subprocess
+from collections import Counter, defaultdict, namedtuple
+from fractions import Fraction
+
+from school import spans_text
+
+Meeting = namedtuple("Meeting", "start end room teacher family child interpreter")
+Report = namedtuple("Report", "meetings reasons waits")
+
+SLIP_COLUMNS = ["Time", "Room", "Teacher", "Child", "Interpreter", "Then"]
+DOOR_COLUMNS = ["Time", "Child", "Family", "Interpreter"]
+INTERPRETER_COLUMNS = ["Time", "Room", "Teacher", "Family", "Child", "Language", "Then"]
+
+NO_COMMON_TIME = "the teacher and the family have no time in common"
+NO_SPEAKER = "no interpreter speaks the language"
+INTERPRETERS_AWAY = "no interpreter is there when both can meet"
+TEACHER_FULL = "the teacher is booked whenever the family can come"
+FAMILY_BUSY = "the teacher's gaps clash with the family's other meetings"
+INTERPRETERS_BUSY = "the interpreters are booked or away whenever both can meet"
+KEPT_APART = "the only gaps would break a request to attend separately"
+
+
+def table_rows(lines):
+    """Cuts each line where the headings begin."""
+    columns = [(match.group(), match.start()) for match in re.finditer(r"\S+( \S+)*", lines[0])]
+    ends = [start for _, start in columns[1:]] + [None]
+    return [
+        {name: line[start:end].strip() for (name, start), end in zip(columns, ends)}
+        for line in lines[1:]
+    ]
+
+
+def read_sheets(school, printed):
+    """Returns each sheet's lines by its heading. Everyone has one, in the order of the file."""
+    sheets = [sheet.splitlines() for sheet in printed.split("\f")]
+    assert [heading for _, heading, *_ in sheets] == [
+        "Summary",
+        "Requests that need another day",
+        *(f"Family slip: {name}" for name in school.families),
+        *(f"Door list: {name}, {teacher.room}" for name, teacher in school.teachers.items()),
+        *(f"Interpreter schedule: {name}" for name in school.interpreters),
+    ]
+    assert all(title == "Test" and set(rule) == {"="} for title, _, rule, *_ in sheets)
+    return {heading: body for _, heading, _, *body in sheets}
+
+
+def read_slip(family, lines):
+    """Returns its meetings and its unmet requests, and leaves just the table in `lines`."""
+    meetings, unmet = [], []
+    while match := re.fullmatch(r"Needs another day: (.*), for (.*)", lines[-1]):
+        unmet.append((family, match[2], match[1]))
+        lines.pop()
+    for row in table_rows(lines):
+        start, end = (int(t[:2]) * 60 + int(t[3:]) for t in row["Time"].split("-"))
+        people = row["Teacher"], family, row["Child"], row.get("Interpreter", "")
+        meetings.append(Meeting(start, end, row["Room"], *people))
+    return meetings, unmet
+
+
+def is_free(person, meeting):
+    return all(any(a <= minute < b for a, b in person.free) for minute in range(meeting.start, meeting.end))
+
+
+class Bookings:
+    """Everyone's diary, by name. No two people in a made-up school have the same name."""
+
+    def __init__(self, school, meetings):
+        self.school, self.diaries, self.apart = school, defaultdict(list), defaultdict(list)
+        for m in sorted(meetings):
+            for name in filter(None, [m.teacher, m.family, m.interpreter]):
+                self.diaries[name].append(m)
+        for name, family in school.families.items():
+            for other in family.apart_from:
+                self.apart[name].append(other)
+                self.apart[other].append(name)
+
+    def can_be_at_both(self, a, b):
+        first, second = sorted([a, b])
+        return first.end + self.school.walk(first.room, second.room) <= second.start
+
+    def has_time(self, name, meeting):
+        return all(self.can_be_at_both(meeting, other) for other in self.diaries[name])
+
+    def is_kept_apart(self, family, visit):
+        def leaves_before(first, second):
+            return all(a.end + self.school.separation <= b.start for a in first for b in second)
+
+        others = [self.diaries[other] for other in self.apart[family]]
+        return all(leaves_before(visit, theirs) or leaves_before(theirs, visit) for theirs in others)
+
+    def check_rules(self, meetings):
+        school = self.school
+        for m in meetings:
+            teacher, family = school.teachers[m.teacher], school.families[m.family]
+            assert (m.room, m.end - m.start) == (teacher.room, teacher.minutes), m
+            assert m.start in range(school.opens, school.closes, school.step) and m.end <= school.closes, m
+            assert is_free(teacher, m) and is_free(family, m), m
+            assert bool(m.interpreter) == bool(family.language), m
+            if m.interpreter:
+                interpreter = school.interpreters[m.interpreter]
+                assert family.language in interpreter.speaks and is_free(interpreter, m), m
+        for diary in self.diaries.values():
+            for a, b in itertools.combinations(diary, 2):
+                assert self.can_be_at_both(a, b), (a, b)
+        for name in school.families:
+            assert self.is_kept_apart(name, self.diaries[name]), name
+
+    def reason(self, family_name, child, teacher_name):
+        """The first thing that leaves the request no start, or None if it would fit."""
+        school = self.school
+        family, teacher = school.families[family_name], school.teachers[teacher_name]
+        speakers = {name: i for name, i in school.interpreters.items() if family.language in i.speaks}
+
+        def speakers_at(slot):
+            return [name for name, interpreter in speakers.items() if is_free(interpreter, slot)]
+
+        slots = [
+            Meeting(start, start + teacher.minutes, teacher.room, teacher_name, family_name, child, "")
+            for start in range(school.opens, school.closes - teacher.minutes + 1, school.step)
+        ]
+        if not (slots := [slot for slot in slots if is_free(teacher, slot) and is_free(family, slot)]):
+            return NO_COMMON_TIME
+        if family.language and not any(map(speakers_at, slots)):
+            return INTERPRETERS_AWAY if speakers else NO_SPEAKER
+        if not (slots := [slot for slot in slots if self.has_time(teacher_name, slot)]):
+            return TEACHER_FULL
+        if not (slots := [slot for slot in slots if self.has_time(family_name, slot)]):
+            return FAMILY_BUSY
+        if family.language:
+            if not any(map(speakers_at, slots)):
+                return INTERPRETERS_AWAY
+            if not (slots := [s for s in slots if any(self.has_time(name, s) for name in speakers_at(s))]):
+                return INTERPRETERS_BUSY
+        if not any(self.is_kept_apart(family_name, self.diaries[family_name] + [slot]) for slot in slots):
+            return KEPT_APART
+        return None
+
+
+def check_table(school, lines, columns, diary):
+    """The table has these meetings in order, and nothing else. An empty column is left out."""
+    rows = []
+    for m, following in itertools.zip_longest(diary, diary[1:]):
+        walk = school.walk(m.room, following.room) if following else 0
+        rows.append({
+            "Time": spans_text([(m.start, m.end)]),
+            "Room": m.room,
+            "Teacher": m.teacher,
+            "Family": m.family,
+            "Child": m.child,
+            "Interpreter": m.interpreter,
+            "Language": school.families[m.family].language,
+            "Then": f"{walk} min walk" if walk else "",
+        })
+    shown = [column for column in columns if any(row[column] for row in rows)]
+    assert table_rows(lines) == [{column: row[column] for column in shown} for row in rows], lines
+    assert rows or lines == ["No meetings are booked."], lines
+
+
+def check_unmet_list(bookings, lines, unmet):
+    """Returns the reasons."""
+    rows = table_rows(lines)
+    assert rows or lines == ["None."], lines
+    assert Counter((row["Family"], row["Child"], row["Teacher"]) for row in rows) == Counter(unmet)
+    for row in rows:
+        assert row["Interpreter for"] == (bookings.school.families[row["Family"]].language or ""), row
+        assert row["Why"] == bookings.reason(row["Family"], row["Child"], row["Teacher"]), row
+    return [row["Why"] for row in rows]
+
+
+def check_summary(school, lines, booked, asked, waits):
+    assert lines[:2] == [
+        f"Requests booked: {booked} of {asked}",
+        f"Families coming: {len(waits)} of {len(school.families)}",
+    ], lines
+    if not any(waits.values()):
+        assert lines[2:] == [], lines
+        return
+    average_line, longest_line = lines[2:]
+    average = re.fullmatch(r"Average wait, with walking: (\d+\.\d) min", average_line)[1]
+    assert abs(Fraction(average) - Fraction(sum(waits.values()), len(waits))) <= Fraction(1, 20), lines
+    longest, family = re.fullmatch(r"Longest wait, with walking: (\d+) min \((.*)\)", longest_line).groups()
+    assert int(longest) == waits[family] == max(waits.values()), lines
+
+
+def audit(school, printed):
+    sheets = read_sheets(school, printed)
+    meetings, unmet = [], []
+    for name in school.families:
+        on_slip, left_over = read_slip(name, sheets[f"Family slip: {name}"])
+        meetings += on_slip
+        unmet += left_over
+    asked = [(name, *request) for name, f in school.families.items() for request in f.requests]
+    assert Counter([(m.family, m.child, m.teacher) for m in meetings] + unmet) == Counter(asked)
+
+    bookings = Bookings(school, meetings)
+    bookings.check_rules(meetings)
+    reasons = check_unmet_list(bookings, sheets["Requests that need another day"], unmet)
+
+    diaries, waits = bookings.diaries, {}
+    for name in school.families:
+        check_table(school, sheets[f"Family slip: {name}"], SLIP_COLUMNS, diaries[name])
+        if diaries[name]:
+            waits[name] = sum(b.start - a.end for a, b in zip(diaries[name], diaries[name][1:]))
+    for name, teacher in school.teachers.items():
+        check_table(school, sheets[f"Door list: {name}, {teacher.room}"], DOOR_COLUMNS, diaries[name])
+    for name in school.interpreters:
+        check_table(school, sheets[f"Interpreter schedule: {name}"], INTERPRETER_COLUMNS, diaries[name])
+    check_summary(school, sheets["Summary"], len(meetings), len(asked), waits)
+    return Report(meetings, reasons, list(waits.values()))
+
+
+def print_sheets(file, *options):
+    return subprocess.check_output([os.environ["PROGRAM"], "-", "--pages", *options], input=file, encoding="utf-8")

@@ -1,4 +1,5 @@
 """A made-up school, and the file that its office would type."""
+import itertools
 from collections import namedtuple
 from dataclasses import dataclass, field
 
@@ -37,20 +38,63 @@ class School:
                 return minutes
         return self.walking
 
-    def text(self):
-        lines = ["evening: Test", f"hours: {spans_text([(self.opens, self.closes)])}"]
-        lines += [f"minutes: {self.minutes}", f"walking: {self.walking}"]
-        lines += [f"step: {self.step}", f"separation: {self.separation}"]
-        for minutes, origins, destinations in self.walks:
-            lines += [f"walk: {minutes}", f"from: {', '.join(origins)}", f"to: {', '.join(destinations)}"]
-        for name, t in self.teachers.items():
-            lines += [f"teacher: {name}", f"room: {t.room}", f"minutes: {t.minutes}"]
-            lines += [f"free: {spans_text(t.free)}"]
-        for name, i in self.interpreters.items():
-            lines += [f"interpreter: {name}", f"speaks: {', '.join(i.speaks)}", f"free: {spans_text(i.free)}"]
-        for name, f in self.families.items():
-            lines += [f"family: {name}", f"free: {spans_text(f.free)}"]
-            lines += [f"language: {f.language}"] if f.language else []
-            lines += [f"apart from: {', '.join(f.apart_from)}"] if f.apart_from else []
-            lines += [f"{child} sees: {teacher}" for child, teacher in f.requests]
-        return "\n".join(lines)
+    def text(self, rng):
+        """The same school can be typed in many ways, and `rng` picks one."""
+
+        def any_case(word):
+            return rng.choice([word, word, word.upper(), word.lower()])
+
+        def names(items):
+            return rng.choice([", ", ",", " ,  "]).join(map(any_case, items))
+
+        def unless_usual(key, value, usual):
+            return [] if value == usual and rng.random() < 0.7 else [(key, value)]
+
+        def free(person):
+            typed = spans_text(person.free).replace("-", rng.choice(["-", " – "])) or any_case("none")
+            return [] if person.free == [(self.opens, self.closes)] and rng.random() < 0.7 else [("free", typed)]
+
+        def section(kind, heading, fields, in_order=()):
+            rng.shuffle(fields)
+            indent = rng.choice(["", "  ", "\t"])
+            lines = [f"{any_case(kind)}: {heading}"] + [f"{indent}{any_case(k)}: {v}" for k, v in fields]
+            lines += [f"{indent}{key}: {value}" for key, value in in_order]
+            return lines + rng.choice([[], [""], ["# free: none"]])
+
+        def settings():
+            fields = [("hours", spans_text([(self.opens, self.closes)]))]
+            fields += [("minutes", self.minutes), ("walking", self.walking)]
+            fields += unless_usual("step", self.step, 1) + unless_usual("separation", self.separation, 5)
+            return section("evening", "Test", fields)
+
+        def teacher(name, t):
+            length = unless_usual("minutes", t.minutes, self.minutes)
+            return section("teacher", name, [("room", t.room)] + length + free(t))
+
+        def family(name, f):
+            fields = free(f) + ([("language", f.language)] if f.language else [])
+            fields += [("apart from", names(f.apart_from))] if f.apart_from else []
+            children = [
+                (f"{child} {any_case('sees')}", names(wanted for _, wanted in requests))
+                for child, requests in itertools.groupby(f.requests, key=lambda request: request[0])
+            ]
+            return section("family", name, fields, in_order=children)
+
+        def walk(w):
+            return section("walk", w.minutes, [("from", names(w.origins)), ("to", names(w.destinations))])
+
+        def interpreter(name, i):
+            return section("interpreter", name, [("speaks", ", ".join(i.speaks))] + free(i))
+
+        kinds = [
+            [settings()],
+            [walk(w) for w in self.walks],
+            [teacher(name, t) for name, t in self.teachers.items()],
+            [interpreter(name, i) for name, i in self.interpreters.items()],
+            [family(name, f) for name, f in self.families.items()],
+        ]
+
+        # The kinds are mixed up, but each stays in order, since the sheets follow it.
+        turns = [iterator for sections in kinds for iterator in [iter(sections)] * len(sections)]
+        rng.shuffle(turns)
+        return rng.choice(["\n", "\r\n"]).join(line for sections in turns for line in next(sections))

@@ -37,9 +37,25 @@ def whole_school(families, teachers, interpreters, subjects=(1, 3)):
     return school
 
 
+def awkward_school():
+    """It has a step, shared rooms, part-time interpreters, and households apart from several."""
+    school = whole_school(families=300, teachers=60, interpreters=6)
+    school.step = 5
+    for n in range(4, 60, 5):
+        school.teachers[f"T{n}"] = school.teachers[f"T{n}"]._replace(room=school.teachers[f"T{n - 4}"].room)
+    rooms = {teacher.room for teacher in school.teachers.values()}
+    wings = [[room for room in walk.origins if room in rooms] for walk in school.walks]
+    school.walks = [Walk(1, wing, wing) for wing in wings]
+    for n, (name, interpreter) in enumerate(school.interpreters.items()):
+        school.interpreters[name] = interpreter._replace(free=[(OPENS + 23 * n, OPENS + 23 * n + 100)])
+    for n in range(0, 300, 20):
+        school.families[f"F{n}"] = school.families[f"F{n}"]._replace(apart_from=[f"F{n + k}" for k in (1, 2, 3)])
+    return school
+
+
 def run(school, *options):
     started = time.monotonic()
-    printed = print_sheets(school.text(), *options)
+    printed = print_sheets(school.text(random.Random(1)), *options)
     seconds = time.monotonic() - started
     _, reasons, waits = audit(school, printed)
     print(
@@ -57,5 +73,6 @@ if __name__ == "__main__":
     # 13 of the 1,032 requests are more than their teachers have time for.
     assert unmet <= 25 and longest_wait <= 40
 
+    run(awkward_school(), "--rounds", "30")
     run(whole_school(families=200, teachers=90, interpreters=4, subjects=(6, 8)), "--rounds", "30")
     run(whole_school(families=2000, teachers=300, interpreters=16), "--rounds", "10")

@@ -20,6 +20,21 @@ test "refuses what isn't a span" {
   expect parse_span(text) is none
 }
 
+// The reader's proof takes `parse_span` on trust, so this tries every time that can be typed.
+test "every hour and minute is read as that time, or refused" {
+  for hour in 0..100 {
+    for minute in 0..100 {
+      time = hour * 60 + minute
+      is_real = minute < 60 and time <= 1440
+      for typed in ["{hour}:{minute.zero_pad(2)}", "{hour.zero_pad(2)}:{minute.zero_pad(2)}"] {
+        expect parse_span("{typed}-24:00")?.start
+          == if is_real and time < 1440 { time } else { none }
+        expect parse_span("00:00-{typed}")?.end == if is_real and time > 0 { time } else { none }
+      }
+    }
+  }
+}
+
 test "a span reads back from its text" (span: Span) { expect parse_span(span.text()) == span }
 
 fn has_minute(spans: [Span], minute: Int) -> Bool {

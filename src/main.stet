@@ -58,7 +58,7 @@ fn main() -> u8 {
   }
 
   text = printout(planner.plan(evening, options.rounds), options)
-  io.with_stdout(add => add(text)) catch e {
+  io.write_stdout(text) catch e {
     return io.report(lost_output, "the output is incomplete: {e}")
   }
 

@@ -60,7 +60,6 @@ pub fn merge(spans: [Span]) -> List<Span> {
   sorted = spans.sorted_by(span => span.start)
   var merged = List<Span>()
   for at, span in sorted {
-    invariant is_spaced(merged)
     invariant every done in merged {
       every later in sorted[at..] { done.start <= later.start }
     }

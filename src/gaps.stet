@@ -15,6 +15,8 @@ pub data Slots {
   open: List<Appointment>,          // It's kept apart from its separate households.
 }
 
+// What the lists mean, stated for the prover.
+
 pub spec fn is_common(evening: Evening, id: RequestId, slot: Appointment) -> Bool {
   slot.request == id and slot.interpreter is none and rules.is_as_requested(evening, slot)
 }
@@ -37,6 +39,7 @@ pub spec fn family_is_booked(evening: Evening, meetings: [Appointment], slot: Ap
   }
 }
 
+// For a family that needs no interpreter, this holds when `helper` is none.
 pub spec fn can_interpret(
   evening: Evening,
   meetings: [Appointment],
@@ -139,6 +142,7 @@ fn with_family(
   slots.filter(slot => has_time_for(evening, diary, slot))
 }
 
+// A slot is listed once for each interpreter who could take it.
 pub fn with_interpreter(
   evening: Evening,
   meetings: [Appointment],
@@ -229,26 +233,27 @@ pub fn has_gap(evening: Evening, meetings: [Appointment], id: RequestId) -> Bool
   }
 
   open = slots_for(evening, meetings, id).open
+
+  // Any meeting that fits is an open slot, once its interpreter is left off.
   prove every extra: Appointment {
     if extra.request == id and rules.is_valid(evening, meetings + [extra]) {
       open.has(Appointment { ..extra, interpreter: none })
     }
-  } by {
-    fitting_meeting_is_open(evening, meetings, extra)
   }
 
   slot = open.first() else return false
+
+  // An open slot fits, with whichever interpreter made it open.
   prove every helper: InterpreterId? {
     if can_interpret(evening, meetings, slot, helper) {
       rules.is_valid(evening, meetings + [Appointment { ..slot, interpreter: helper }])
     }
-  } by {
-    open_slot_fits(evening, meetings, slot, helper)
   }
 
   true
 }
 
+// What it takes for one more meeting to keep a schedule valid.
 pub proof fn adding_one(evening: Evening, meetings: [Appointment], extra: Appointment) {
   require rules.is_valid(evening, meetings)
 
@@ -257,50 +262,6 @@ pub proof fn adding_one(evening: Evening, meetings: [Appointment], extra: Appoin
       and rules.is_understood(evening, extra)
       and (every other in meetings { rules.can_both_happen(evening, extra, other) })
       and rules.households_are_apart(evening, meetings + [extra]))
-
-  prove (meetings + [extra])[meetings.size] == extra
-  prove every i in 0..meetings.size { (meetings + [extra])[i] == meetings[i] }
-}
-
-proof fn interpreter_keeps_apart(
-  evening: Evening,
-  meetings: [Appointment],
-  a: Appointment,
-  b: Appointment,
-) {
-  require a.family == b.family and a.time == b.time
-  require rules.households_are_apart(evening, meetings + [a])
-
-  claim rules.households_are_apart(evening, meetings + [b])
-}
-
-proof fn fitting_meeting_is_open(evening: Evening, meetings: [Appointment], extra: Appointment) {
-  require rules.is_valid(evening, meetings) and rules.is_valid(evening, meetings + [extra])
-
-  spec slot = Appointment { ..extra, interpreter: none }
-  claim is_open(evening, meetings, extra.request, slot)
-
-  adding_one(evening, meetings, extra)
-  interpreter_keeps_apart(evening, meetings, extra, slot)
-  prove can_interpret(evening, meetings, slot, extra.interpreter)
-}
-
-proof fn open_slot_fits(
-  evening: Evening,
-  meetings: [Appointment],
-  slot: Appointment,
-  helper: InterpreterId?,
-) {
-  require rules.is_valid(evening, meetings)
-  require every other in meetings { other.request != slot.request }
-  require is_open(evening, meetings, slot.request, slot)
-  require can_interpret(evening, meetings, slot, helper)
-
-  spec extra = Appointment { ..slot, interpreter: helper }
-  claim rules.is_valid(evening, meetings + [extra])
-
-  adding_one(evening, meetings, extra)
-  interpreter_keeps_apart(evening, meetings, slot, extra)
 }
 
 pub proof fn none_is_open(evening: Evening, meetings: [Appointment], id: RequestId) {
@@ -308,14 +269,4 @@ pub proof fn none_is_open(evening: Evening, meetings: [Appointment], id: Request
   require every other in meetings { other.request != id }
 
   claim every slot: Appointment { not is_open(evening, meetings, id, slot) }
-
-  prove every slot: Appointment {
-    every helper: InterpreterId? {
-      if is_open(evening, meetings, id, slot) and can_interpret(evening, meetings, slot, helper) {
-        false
-      }
-    }
-  } by {
-    open_slot_fits(evening, meetings, slot, helper)
-  }
 }

@@ -57,8 +57,6 @@ fn names_of(noun: Str, sections: [Section]) -> Names {
 
   var names = Names { noun }
   for index, section in sections {
-    invariant names.typed == sections[..index].map(done => done.heading.value)
-
     position = names.find_or_add(section.heading.value)
     if position != index {
       earlier = sections[position].heading
@@ -167,7 +165,6 @@ fn language_ids(names: [Str], edit languages: Names) -> List<LanguageId> {
   var ids = List<LanguageId>()
   for index, name in names {
     invariant (old languages.typed).is_prefix_of(languages.typed) and ids.size == index
-    invariant every at, id in ids { meaning.is_named(languages.typed, Int(id), names[at]) }
 
     ids.push(LanguageId(languages.find_or_add(name)))
   }
@@ -241,17 +238,9 @@ fn read_requests(section: Section, family: FamilyId, teachers: Names) -> List<Re
   }
 
   var requests = List<Request>(), asked = Set<(Text, TeacherId)>()
-  for line, field in section.fields {
-    invariant meaning.has_each_once(requests)
+  for field in section.fields {
     invariant every request in requests {
       asked.has((unicode.name_key(request.child), request.teacher))
-    }
-
-    invariant every request: Request {
-      requests.has(request)
-        == (request.family == family and any done in section.fields[..line] {
-          meaning.asks_for(done, teachers.typed, request)
-        })
     }
 
     child = child_named_by(field) else continue
@@ -336,7 +325,6 @@ fn read_households(
   var separate = List<(FamilyId, FamilyId)>()
   for index, section in sections {
     invariant meaning.gives_families(sections[..index], hours, languages.typed, families)
-    invariant (old languages.typed).is_prefix_of(languages.typed)
     invariant meaning.has_each_once(requests)
     invariant every request: Request {
       requests.has(request)

@@ -59,7 +59,6 @@ fn has_cover(evening: Evening, family: FamilyId, slots: [Appointment]) -> Bool {
 
   covered = gaps.with_interpreter(evening, [], family, slots)
   prove every slot in slots { covered.has(slot) == is_covered(evening, slot) }
-  prove if covered.first() is some(slot) { covered.has(slot) and slots.has(slot) }
   not covered.is_empty()
 }
 

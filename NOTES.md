@@ -26,6 +26,10 @@
   shortest. The order of the file gives no priority, and a family may get no meeting at all.
 - A family keeps one interpreter where that's easy, but may change for a meeting or a shorter wait.
 - A language that no interpreter speaks isn't a mistake in the file. Those requests are unmet.
+- A reason counts only the times that would hold a whole meeting and that start on a step. So a
+  teacher and a family who share 9 minutes have "no time in common" for a meeting of 10.
+- The direct walk is allowed between any two of someone's meetings, even if there's another meeting
+  between them and the way round through its room is shorter.
 - Siblings who see the same teacher get a meeting each. The same child and teacher twice is a mistake.
 - There's no walk within a room. Giving two rooms two different walks is a mistake, and so is naming
   a room that no teacher is in.
@@ -33,7 +37,8 @@
   since it's probably 5:00 typed for 17:00. An evening can't run past midnight.
 - Two families, teachers or interpreters can't share a name. The name of a family, teacher, room or
   language can't have a comma.
-- Only the first mistake in a file is reported, and then no sheets are printed.
+- Only the first mistake that's found is reported, and then no sheets are printed. Sections are read
+  a kind at a time, so it may not be the earliest in the file.
 - A slip never names another household or gives the reason for an unmet request. The office's list
   has the reasons.
 - Everyone gets a sheet, even with no meetings, in the order of the file.

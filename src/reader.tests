@@ -116,3 +116,12 @@ test "mistakes in a family" {
 }
 
 test "no line makes the reader panic" (line: Text) { _ = mistake_in(line) }
+
+test "a line after a carriage return or a word processor's line break isn't lost" {
+  line_break = each("\r", "\u{B}", "\u{2028}")
+  people = "family: Jo\nEl sees: Mr Bell\n# twins{line_break}Al sees: Mr Bell\n"
+    + "family: Sam{line_break}apart from: Jo\nEl sees: Ms Okafor"
+  read = read_evening(settings + staff + people)
+  expect read.separate == [(FamilyId(1), FamilyId(0))]
+  expect read.requests.map(request => request.child) == ["El", "Al", "El"]
+}

@@ -1,3 +1,6 @@
+import random
+import ./samples
+
 // The first five lines of each file below.
 const settings = "evening: Spring\nhours: 17:00-19:00\nminutes: 10\nwalking: 3\n\n"
 
@@ -124,4 +127,17 @@ test "a line after a carriage return or a word processor's line break isn't lost
   read = read_evening(settings + staff + people)
   expect read.separate == [(FamilyId(1), FamilyId(0))]
   expect read.requests.map(request => request.child) == ["El", "Al", "El"]
+}
+
+// All that Unicode counts as the end of a line.
+const line_breaks = ["\n", "\r\n", "\r", "\u{B}", "\u{C}", "\u{85}", "\u{2028}", "\u{2029}"]
+
+test "a file gives the same evening however each of its lines ends" (seed: u32) {
+  file = samples.random_file(seed)
+  var rng = random.new(seed), retyped = ""
+  for line in file.lines().flat_map(line => ["# A comment", line]) {
+    retyped += line + line_breaks[rng.below(line_breaks.size)]
+  }
+
+  expect read_evening(retyped) == read_evening(file)
 }

@@ -67,8 +67,7 @@ fn tidy(typed: Str) -> Text {
 }
 
 // Returns none for a blank line or a comment.
-fn parse_line(bytes: [u8], line: Int) -> Field? {
-  typed = bytes.utf8() else fail Mistake { line, message: "the file has to be saved as UTF-8" }
+fn parse_line(typed: Str, line: Int) -> Field? {
   text = tidy(typed)
   if text.is_empty() or text.starts_with("#") { return none }
 
@@ -84,12 +83,31 @@ fn parse_line(bytes: [u8], line: Int) -> Field? {
   Field { line, key: key.trim(), value: value.trim() }
 }
 
-pub fn parse(file: [u8]) -> List<Section> {
-  byte_order_mark: [u8] = [0xEF, 0xBB, 0xBF]
+// These come with text that's pasted from a word processor. They end a line, but editors don't
+// count them in their line numbers.
+fn is_pasted_break(character: Char) -> Bool {
+  character is '\u{B}' | '\u{C}' | '\u{85}' | '\u{2028}' | '\u{2029}'
+}
 
+fn parse_lines(file: [u8]) -> List<Field> {
+  byte_order_mark: [u8] = [0xEF, 0xBB, 0xBF]
+  plain = (file.strip_prefix(byte_order_mark) else file).replace("\r\n", "\n").replace("\r", "\n")
+
+  var fields = List<Field>()
+  for index, bytes in plain.split('\n').list() {
+    line = index + 1
+    text = bytes.utf8() else fail Mistake { line, message: "the file has to be saved as UTF-8" }
+    for typed in unicode.split_where(text, is_pasted_break) {
+      fields.push(parse_line(typed, line) else continue)
+    }
+  }
+
+  fields
+}
+
+pub fn parse(file: [u8]) -> List<Section> {
   var sections = List<Section>()
-  for index, bytes in (file.strip_prefix(byte_order_mark) else file).split('\n').list() {
-    field = parse_line(bytes, index + 1) else continue
+  for field in parse_lines(file) {
     if Kind.from_name(field.key.lower_ascii()) is some(kind) {
       sections.push(Section { kind, heading: field, fields: [] })
     } else if sections.is_empty() {

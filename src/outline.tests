@@ -36,3 +36,7 @@ test "a list has no empty items" {
 test "a pasted name loses its direction marks" {
   expect parse("family: \u{200F}حداد\u{200E}")[0].heading.value == "حداد"
 }
+
+test "lines are numbered as an editor numbers them" {
+  expect parse("teacher: Bell\r\n\r\u{C}\nroom A1") fails Mistake { line: 4, .. }
+}

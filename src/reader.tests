@@ -141,3 +141,14 @@ test "a file gives the same evening however each of its lines ends" (seed: u32) 
 
   expect read_evening(retyped) == read_evening(file)
 }
+
+test "an invisible character doesn't make a second room, language or teacher" {
+  unseen = each("\u{200B}", "\u{AD}", "\u{FEFF}")
+  people = "teacher: Cox\nroom: Gym{unseen}\nwalk: 8\nfrom: Gym\nto: A1\n"
+    + "interpreter: Amal\nspeaks: Arabic\nfamily: Haddad\nlanguage: Arabic{unseen}\nNour sees: Cox"
+  read = read_evening(settings + staff + people)
+  expect read.walk(read.teachers[0].room, read.teachers[3].room) == 8
+  expect read.families[0].language == read.interpreters[0].languages[0]
+  expect mistake_in("teacher: Mr Bell{unseen}\nroom: A1")
+    == `10: teacher "Mr Bell" is already on line 6`
+}

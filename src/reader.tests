@@ -152,3 +152,36 @@ test "an invisible character doesn't make a second room, language or teacher" {
   expect mistake_in("teacher: Mr Bell{unseen}\nroom: A1")
     == `10: teacher "Mr Bell" is already on line 6`
 }
+
+const invisible_ranges =
+  unicode.property_ranges("Default_Ignorable_Code_Point") else panic("Unicode has this property")
+
+// A range is drawn first, since one of unassigned codes would otherwise crowd out the rest.
+fn random_invisible(edit rng: random.Rng) -> Char {
+  at = 2 * rng.below(invisible_ranges.size / 2)
+  code = rng.between(invisible_ranges[at], invisible_ranges[at + 1])
+  Char.of(u32(code)) else panic("the ranges hold only characters")
+}
+
+// What the search is given, without the names.
+fn unnamed(take evening: Evening) -> Evening {
+  evening.title = ""
+  for edit room in evening.rooms { room.name = "" }
+  for edit language in evening.languages { language = "" }
+  for edit teacher in evening.teachers { teacher.name = "" }
+  for edit interpreter in evening.interpreters { interpreter.name = "" }
+  for edit family in evening.families { family.name = "" }
+  for edit request in evening.requests { request.child = "" }
+  evening
+}
+
+test "invisible characters change nothing about an evening, wherever they are" (seed: u32) {
+  file = samples.random_file(seed).replace("R", "Ř").replace("T", "Ť").replace("Arabic", "عربي")
+  var rng = random.new(seed), pasted = ""
+  for character in file.chars {
+    while rng.chance(0.2) { pasted.push_char(random_invisible(edit rng)) }
+    pasted.push_char(character)
+  }
+
+  expect unnamed(read_evening(pasted)) == unnamed(read_evening(file))
+}

@@ -1,10 +1,10 @@
 // What the lines of the office's file mean, stated for the prover. None of this runs. It takes on
 // trust how a line is cut into items, how a span is read, and when two names are the same.
 
-import unicode
 import ./clock { Span }
 import ./evening { Evening, Family, FamilyId, Interpreter, Request, Room, Teacher }
 import ./outline { Field, Kind, Section }
+import ./spelling
 
 pub spec fn lists_minute(field: Field, minute: Int) -> Bool {
   field.items() returns items and any item in items {
@@ -30,7 +30,7 @@ pub spec fn gives_free_times(section: Section, hours: Span, free: [Span]) -> Boo
 }
 
 pub spec fn is_same_name(one: Str, other: Str) -> Bool {
-  unicode.name_key(one) == unicode.name_key(other)
+  spelling.name_key(one) == spelling.name_key(other)
 }
 
 pub spec fn has_name(field: Field, name: Str) -> Bool {

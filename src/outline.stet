@@ -2,6 +2,7 @@
 // nothing of what they mean.
 
 import unicode
+import ./spelling
 
 // Something in the file that the office has to correct.
 pub data Mistake { line: Int, message: Text }
@@ -54,21 +55,9 @@ pub fn Section.allow_only(self, keys: [Str]) {
   }
 }
 
-// Evens out the spaces, and drops the invisible direction marks that come with a name pasted from
-// Arabic or Hebrew text, since nobody could find those to delete them.
-fn tidy(typed: Str) -> Text {
-  var visible = ""
-  for character in typed.chars {
-    is_direction_mark = character.is_unsafe_to_print() and unicode.is_default_ignorable(character)
-    if not is_direction_mark { visible.push_char(character) }
-  }
-
-  unicode.words(visible).join(" ")
-}
-
 // Returns none for a blank line or a comment.
 fn parse_line(typed: Str, line: Int) -> Field? {
-  text = tidy(typed)
+  text = spelling.tidy(typed)
   if text.is_empty() or text.starts_with("#") { return none }
 
   if text.char_list().any(character => character.is_unsafe_to_print()) {
@@ -90,9 +79,7 @@ fn is_pasted_break(character: Char) -> Bool {
 }
 
 fn parse_lines(file: [u8]) -> List<Field> {
-  byte_order_mark: [u8] = [0xEF, 0xBB, 0xBF]
-  plain = (file.strip_prefix(byte_order_mark) else file).replace("\r\n", "\n").replace("\r", "\n")
-
+  plain = file.replace("\r\n", "\n").replace("\r", "\n")
   var fields = List<Field>()
   for index, bytes in plain.split('\n').list() {
     line = index + 1

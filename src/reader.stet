@@ -1,6 +1,5 @@
 // Turns the office's file into an Evening, or says which line is wrong. README.md has the format.
 
-import unicode
 import ./clock { Minutes, Span }
 import ./evening {
   Evening, Family, FamilyId, Interpreter, LanguageId, Length, Request, Room, RoomId, Teacher,
@@ -8,20 +7,21 @@ import ./evening {
 }
 import ./meaning
 import ./outline { Field, Kind, Mistake, Section }
+import ./spelling
 
 const default_separation = 5
 
 // Numbers the names of one kind of thing in the order they were added, ignoring their case.
 type Names { noun: Text, typed: List<Text> = [], positions: Map<Text, Size> = Map() }
-  claim every at, name in @typed { @positions.get(unicode.name_key(name)) == at }
-  claim every key, at in @positions { at < @typed.size and unicode.name_key(@typed[at]) == key }
+  claim every at, name in @typed { @positions.get(spelling.name_key(name)) == at }
+  claim every key, at in @positions { at < @typed.size and spelling.name_key(@typed[at]) == key }
 
 fn Names.find_or_add(edit self, name: Str) -> Size {
   claim result < @typed.size and meaning.is_same_name(name, @typed[result])
   claim (old @typed).is_prefix_of(@typed)
   claim @typed == old @typed or (@typed == old @typed + [name] and result == old @typed.size)
 
-  position = @positions.get_or_insert(unicode.name_key(name), @typed.size)
+  position = @positions.get_or_insert(spelling.name_key(name), @typed.size)
   if position == @typed.size { @typed.push(name) }
   position
 }
@@ -32,7 +32,7 @@ fn Names.find(self, name: Str, field: Field) -> Size {
       and every at, typed in @typed { (at == result) == meaning.is_same_name(name, typed) }
   }
 
-  @positions.get(unicode.name_key(name))
+  @positions.get(spelling.name_key(name))
     else fail field.mistake("there's no {@noun} called \"{name}\"")
 }
 
@@ -240,7 +240,7 @@ fn read_requests(section: Section, family: FamilyId, teachers: Names) -> List<Re
   var requests = List<Request>(), asked = Set<(Text, TeacherId)>()
   for field in section.fields {
     invariant every request in requests {
-      asked.has((unicode.name_key(request.child), request.teacher))
+      asked.has((spelling.name_key(request.child), request.teacher))
     }
 
     child = child_named_by(field) else continue
@@ -249,7 +249,7 @@ fn read_requests(section: Section, family: FamilyId, teachers: Names) -> List<Re
     for at, name in names {
       invariant meaning.has_each_once(requests)
       invariant every request in requests {
-        asked.has((unicode.name_key(request.child), request.teacher))
+        asked.has((spelling.name_key(request.child), request.teacher))
       }
 
       invariant every request: Request {
@@ -261,7 +261,7 @@ fn read_requests(section: Section, family: FamilyId, teachers: Names) -> List<Re
       }
 
       teacher = TeacherId(teachers.find(name, field))
-      if not asked.add((unicode.name_key(child), teacher)) {
+      if not asked.add((spelling.name_key(child), teacher)) {
         fail field.mistake("{child} already has a request for {name}")
       }
 

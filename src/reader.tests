@@ -1,4 +1,5 @@
 import random
+import unicode
 import ./samples
 
 // The first five lines of each file below.

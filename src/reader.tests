@@ -186,3 +186,14 @@ test "invisible characters change nothing about an evening, wherever they are" (
 
   expect unnamed(read_evening(pasted)) == unnamed(read_evening(file))
 }
+
+test "a teacher who also interprets can't be offered for both jobs at once" {
+  both = "interpreter: mr bell\nspeaks: Urdu"
+  refusal = "6: Mr Bell is also a teacher, so needs separate \"free\" times for each job, "
+    + "with 3 minutes between them to walk"
+  expect mistake_in(both) == refusal
+
+  // He teaches until 17:30, and again from 18:00.
+  expect mistake_in("{both}\nfree: {each("17:32-17:57", "17:33-17:58")}") == refusal
+  expect mistake_in("{both}\nfree: 17:33-17:57") == "accepted"
+}

@@ -106,7 +106,7 @@ pub spec fn gives_settings(section: Section, evening: Evening) -> Bool {
     and gives_minutes(section, "separation", 5, evening.separation)
 }
 
-// Rooms and languages are told apart by their positions, so none can be listed twice.
+// Rooms, languages and people are told apart by their positions, so none can be listed twice.
 pub spec fn has_no_repeats(names: [Text]) -> Bool {
   every i in 0..names.size {
     every j in 0..i { not is_same_name(names[i], names[j]) }
@@ -235,4 +235,29 @@ pub spec fn gives_evening(sections: [Section], evening: Evening) -> Bool {
     and gives_families(of_kind(sections, :family), hours, languages, evening.families)
     and gives_requests(of_kind(sections, :family), teachers, evening.requests)
     and gives_pairs(of_kind(sections, :family), evening.separate)
+}
+
+// The times for the two jobs leave room for the walk between the teacher's room and any other.
+pub spec fn jobs_are_apart(rooms: [Room], teacher: Teacher, interpreter: Interpreter) -> Bool {
+  rooms.get(Int(teacher.room)) is some(room) and room.walks.size > 0 and every walk in room.walks {
+    every teaching in teacher.free {
+      every helping in interpreter.free {
+        teaching.end + walk <= helping.start or helping.end + walk <= teaching.start
+      }
+    }
+  }
+}
+
+// The search keeps a diary for each section, so two sections for one person could double-book them.
+pub spec fn offers_nobody_twice(evening: Evening) -> Bool {
+  has_no_repeats(evening.families.map(family => family.name))
+    and has_no_repeats(evening.teachers.map(teacher => teacher.name))
+    and has_no_repeats(evening.interpreters.map(interpreter => interpreter.name))
+    and every interpreter in evening.interpreters {
+      every teacher in evening.teachers {
+        if is_same_name(teacher.name, interpreter.name) {
+          jobs_are_apart(evening.rooms, teacher, interpreter)
+        }
+      }
+    }
 }

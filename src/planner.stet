@@ -94,3 +94,44 @@ pub proof fn asking_to_be_apart_is_enough(
 
   schedule.separate_households_never_meet(booked, one, other, minute)
 }
+
+// The meeting's teacher or its interpreter goes by this name.
+spec fn calls_for(evening: Evening, meeting: Appointment, name: Str) -> Bool {
+  (evening.teachers.get(Int(meeting.teacher)) is some(teacher)
+      and meaning.is_same_name(teacher.name, name))
+    or (meeting.interpreter is some(id)
+      and evening.interpreters.get(Int(id)) is some(interpreter)
+      and meaning.is_same_name(interpreter.name, name))
+}
+
+pub proof fn no_name_is_in_two_places(booked: Schedule, i: Size, j: Size, name: Str) {
+  require meaning.offers_nobody_twice(booked.evening)
+  require i < booked.appointments.size and j < i
+
+  spec a = booked.appointments[i]
+  spec b = booked.appointments[j]
+  claim if calls_for(booked.evening, a, name) and calls_for(booked.evening, b, name) {
+    a.time.end <= b.time.start or b.time.end <= a.time.start
+  }
+
+  spec evening = booked.evening
+  spec teachers = evening.teachers.map(teacher => teacher.name)
+  spec interpreters = evening.interpreters.map(interpreter => interpreter.name)
+  prove rules.can_both_happen(evening, a, b)
+  prove every at, teacher in evening.teachers { teachers[at] == teacher.name }
+  prove every at, interpreter in evening.interpreters { interpreters[at] == interpreter.name }
+  jobs_never_overlap(evening, a, b)
+  jobs_never_overlap(evening, b, a)
+}
+
+proof fn jobs_never_overlap(evening: Evening, taught: Appointment, helped: Appointment) {
+  require meaning.offers_nobody_twice(evening)
+  require rules.is_as_requested(evening, taught) and rules.is_understood(evening, helped)
+
+  claim if evening.teachers.get(Int(taught.teacher)) is some(teacher)
+      and helped.interpreter is some(id)
+      and evening.interpreters.get(Int(id)) is some(interpreter)
+      and meaning.is_same_name(teacher.name, interpreter.name) {
+    taught.time.end <= helped.time.start or helped.time.end <= taught.time.start
+  }
+}

@@ -461,6 +461,7 @@ fn only_evening(sections: [Section]) -> Section {
 
 fn read_sections(sections: [Section]) -> Evening {
   claim if succeeds { meaning.gives_evening(sections, result) }
+  claim if succeeds { meaning.offers_nobody_twice(result) }
 
   settings = only_evening(sections)
   settings.allow_only(["hours", "minutes", "walking", "step", "separation"])
@@ -514,6 +515,8 @@ pub fn read_evening(file: [u8]) -> Evening {
   claim if succeeds {
     outline.parse(file) returns sections and meaning.gives_evening(sections, result)
   }
+
+  claim if succeeds { meaning.offers_nobody_twice(result) }
 
   read_sections(outline.parse(file))
 }

@@ -37,6 +37,8 @@
   since it's probably 5:00 typed for 17:00. An evening can't run past midnight.
 - Two families, teachers or interpreters can't share a name. The name of a family, teacher, room or
   language can't have a comma.
+- An interpreter with a teacher's name is that teacher. The two jobs need separate free times, with
+  the longest walk from the teacher's room between them, or the file is refused.
 - A line can end in any way that Unicode allows. Only LF, CR LF and CR count toward line numbers.
 - Only the first mistake that's found is reported, and then no sheets are printed. Sections are read
   a kind at a time, so it may not be the earliest in the file.

@@ -238,11 +238,25 @@ pub spec fn gives_evening(sections: [Section], evening: Evening) -> Bool {
 }
 
 // The times for the two jobs leave room for the walk between the teacher's room and any other.
-pub spec fn jobs_are_apart(rooms: [Room], teacher: Teacher, interpreter: Interpreter) -> Bool {
+spec fn jobs_are_apart(rooms: [Room], teacher: Teacher, interpreter: Interpreter) -> Bool {
   rooms.get(Int(teacher.room)) is some(room) and room.walks.size > 0 and every walk in room.walks {
     every teaching in teacher.free {
       every helping in interpreter.free {
         teaching.end + walk <= helping.start or helping.end + walk <= teaching.start
+      }
+    }
+  }
+}
+
+pub spec fn second_jobs_are_apart(
+  rooms: [Room],
+  teachers: [Teacher],
+  interpreters: [Interpreter],
+) -> Bool {
+  every interpreter in interpreters {
+    every teacher in teachers {
+      if is_same_name(teacher.name, interpreter.name) {
+        jobs_are_apart(rooms, teacher, interpreter)
       }
     }
   }
@@ -253,11 +267,5 @@ pub spec fn offers_nobody_twice(evening: Evening) -> Bool {
   has_no_repeats(evening.families.map(family => family.name))
     and has_no_repeats(evening.teachers.map(teacher => teacher.name))
     and has_no_repeats(evening.interpreters.map(interpreter => interpreter.name))
-    and every interpreter in evening.interpreters {
-      every teacher in evening.teachers {
-        if is_same_name(teacher.name, interpreter.name) {
-          jobs_are_apart(evening.rooms, teacher, interpreter)
-        }
-      }
-    }
+    and second_jobs_are_apart(evening.rooms, evening.teachers, evening.interpreters)
 }

@@ -192,6 +192,10 @@ fn read_interpreters(sections: [Section], hours: Span, edit languages: Names) ->
     meaning.gives_interpreters(sections, hours, languages.typed, result)
   }
 
+  claim if succeeds {
+    meaning.has_no_repeats(result.map(interpreter => interpreter.name))
+  }
+
   _ = names_of("interpreter", sections)
   var interpreters = List<Interpreter>()
   for at, section in sections {
@@ -319,6 +323,9 @@ fn read_households(
   }
 
   claim if succeeds { meaning.gives_pairs(sections, result.separate) }
+  claim if succeeds {
+    meaning.has_no_repeats(result.families.map(family => family.name))
+  }
 
   names = names_of("family", sections)
   var families = List<Family>(), requests = List<Request>()
@@ -442,6 +449,34 @@ fn read_rooms(names: Names, usual_walk: Minutes, sections: [Section]) -> List<Ro
   })
 }
 
+// An interpreter with a teacher's name is taken to be that teacher, who can't do both jobs at once.
+fn check_second_jobs(
+  sections: [Section],
+  interpreters: [Interpreter],
+  teachers: [Teacher],
+  rooms: [Room],
+) {
+  claim if succeeds { meaning.second_jobs_are_apart(rooms, teachers, interpreters) }
+
+  for at, interpreter in interpreters {
+    for teacher in teachers {
+      if spelling.name_key(teacher.name) != spelling.name_key(interpreter.name) { continue }
+      walk = rooms[Int(teacher.room)].walks.max() else panic("a room has a walk to itself")
+      has_time = teacher.free.all(teaching => {
+        interpreter.free.all(helping => {
+          teaching.end + walk <= helping.start or helping.end + walk <= teaching.start
+        })
+      })
+
+      if not has_time {
+        gap = walk.with_noun("minute", "minutes")
+        advice = "separate \"free\" times for each job, with {gap} between them to walk"
+        fail sections[at].heading.mistake("{teacher.name} is also a teacher, so needs {advice}")
+      }
+    }
+  }
+}
+
 fn of_kind(sections: [Section], kind: Kind) -> List<Section> {
   claim result == meaning.of_kind(sections, kind)
 
@@ -479,6 +514,7 @@ fn read_sections(sections: [Section]) -> Evening {
   teachers = read_teachers(teacher_sections, hours, usual_length, edit room_names)
   rooms = read_rooms(room_names, usual_walk, of_kind(sections, :walk))
   interpreters = read_interpreters(of_kind(sections, :interpreter), hours, edit languages)
+  check_second_jobs(of_kind(sections, :interpreter), interpreters, teachers, rooms)
   spec spoken = languages.typed
   Households { families, requests, separate } =
     read_households(of_kind(sections, :family), hours, teacher_names, edit languages)
@@ -491,6 +527,7 @@ fn read_sections(sections: [Section]) -> Evening {
   )
   proof has_no_repeats(room_names)
   proof has_no_repeats(languages)
+  prove teachers.map(teacher => teacher.name) == teacher_names.typed
   prove meaning.gives_minutes(settings, "step", 1, step)
   prove meaning.gives_minutes(settings, "separation", 5, separation)
   prove meaning.line(settings, "minutes")?.value.parse_digits(10) is some(n) and n == usual_length

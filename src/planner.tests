@@ -86,3 +86,19 @@ test "shifting doesn't change a family's interpreter for nothing" {
   schedule = plan(samples.small_evening(people), rounds: each(0..30))
   expect schedule.appointments.map(meeting => meeting.interpreter.map(id => Int(id))) == [1, 1, 1]
 }
+
+// Nobody speaks Urdu, so G's requests make A look busy, but can never be booked.
+test "a family doesn't wait all evening to save room that nobody uses" {
+  people = """
+    family: F
+      free: 17:03-19:00
+      Ana sees: A, B
+    family: G
+      language: Urdu
+      Bo sees: A
+      Cy sees: A
+    """
+  free: [(Str, Str)] = [("A", "17:00-17:20, 18:50-19:00"), ("B", "17:15-17:25")]
+  evening = samples.small_evening(people, free)
+  expect samples.visits_text(evening, plan(evening).appointments) == ["17:03 A, 17:15 B", ""]
+}

@@ -102,3 +102,26 @@ test "a family doesn't wait all evening to save room that nobody uses" {
   evening = samples.small_evening(people, free)
   expect samples.visits_text(evening, plan(evening).appointments) == ["17:03 A, 17:15 B", ""]
 }
+
+// The ways to move one meeting, and nothing else, that would shorten its family's wait.
+fn shortcuts(schedule: Schedule) -> List<Appointment> {
+  evening = schedule.evening
+  schedule.appointments.flat_map(meeting => {
+    others = schedule.appointments.filter(other => other != meeting)
+    rest_of_visit = others.filter(other => other.family == meeting.family)
+    (_, wait) = shortfall(evening, rest_of_visit + [meeting])
+    samples.possible_meetings(evening, others, meeting.request)
+      .filter(moved => shortfall(evening, rest_of_visit + [moved]).1 < wait)
+  })
+}
+
+test "no wait could be shortened by moving just one meeting" (seed: u32, rounds: FewRounds) {
+  expect shortcuts(plan(samples.random_evening(seed), rounds + 1)) == []
+}
+
+test "the usual number of rounds leaves no such move either" {
+  set_time_limit(120s)
+  for seed in 0..200 {
+    expect (seed, shortcuts(plan(samples.random_evening(seed)))) == (seed, [])
+  }
+}

@@ -202,8 +202,52 @@ fn run_round(edit board: Timetable, edit rng: Rng) {
   for family in everyone { visits.fill_gaps(edit board, family) }
 }
 
+// Changes one family's visit, and undoes that unless it helps. Returns whether it did.
+fn try_alone(edit board: Timetable, family: FamilyId, change: fn(edit Timetable)) -> Bool {
+  var chain = Chain {}
+  chain.remember(board, family)
+  before = hardship(board, family, board.families[family])
+  change(edit board)
+  helped = hardship(board, family, board.families[family]) < before
+  if not helped { chain.undo(edit board) }
+  helped
+}
+
+// Looks for a better visit for the family, without moving anyone else. Returns whether it found
+// one.
+fn tighten(edit board: Timetable, family: FamilyId) -> Bool {
+  if try_alone(edit board, family, (edit trial) => visits.fill_gaps(edit trial, family)) {
+    return true
+  }
+
+  visit = copy board.families[family]
+  first = visit.first() else return false
+  try_alone(edit board, family, (edit trial) => {
+    trial.cancel_visit(family)
+    visits.book_visit(edit trial, family, first.time.start)
+  })
+    or visit.any(meeting => try_alone(edit board, family, (edit trial) => {
+      trial.cancel(meeting)
+      visits.fit_in(edit trial, meeting.request, meeting.time.start)
+    }))
+}
+
+// Room that has been saved until now won't be used, so it goes to shortening waits. This ends,
+// since each change helps one family and costs the others nothing.
+fn settle(edit board: Timetable) {
+  board.saves_room = false
+  var is_settled = false
+  while not is_settled {
+    is_settled = true
+    for family: FamilyId, _ in board.evening.families {
+      if tighten(edit board, family) { is_settled = false }
+    }
+  }
+}
+
 pub fn improve(edit board: Timetable, rounds: Size) {
   // The seed is fixed, so that sheets printed by separate runs agree.
   var rng = random.new(1)
   for _ in 0..rounds { run_round(edit board, edit rng) }
+  if rounds > 0 { settle(edit board) }
 }

@@ -16,6 +16,8 @@ pub type Timetable {
   pub readonly families: SideTable<FamilyId, Diary>,
   pub readonly teachers: SideTable<TeacherId, Diary>,
   pub readonly interpreters: SideTable<InterpreterId, Diary>,
+  // Whether `thrifty` keeps room for requests that may be booked later.
+  pub saves_room: Bool = true,
 }
 
 // A meeting could start at `first`, at `last` or at any of the evening's steps between them.
@@ -176,6 +178,8 @@ pub fn Timetable.openings(self, id: RequestId, allowed: [Span]) -> List<Opening>
 // A meeting in the middle of a teacher's gap can leave a few useless minutes on each side, and so
 // use up the room for two. This leaves out such starts, if the teacher has no room to spare.
 pub fn Timetable.thrifty(self, id: RequestId, openings: [Opening]) -> List<Opening> {
+  if not @saves_room { return openings }
+
   teacher = @evening.requests[id].teacher
   length = @evening.teachers[teacher].meeting_length
   pitch = length.round_up(@evening.step)

@@ -6,7 +6,20 @@
   The safer reading is used: their whole visits are kept apart, by 5 minutes unless the file says
   otherwise. This can leave more requests unmet.
 - **Is one more meeting worth a long wait?** The spec doesn't say. Booking a request always comes
-  first, so only a family's own free times limit its stay.
+  first, so only a family's own free times limit its stay. In an overbooked school, that can mean three
+  and a half hours for 55 minutes of meetings. The alternative is a limit on the wait.
+- **Should every family get a meeting before another gets several?** Only the total counts now. So
+  of two separate households, one may get all of a teacher's time and the other none, if sharing
+  would lose a meeting to the separation.
+- **Should sheets that have gone home survive an edit?** Each run starts afresh, so one late family
+  can move nine in ten of the others. The alternative is to keep the earlier bookings.
+- **Should the file list its rooms and languages?** Any spelling is accepted now. `Gym`, `The gym` and
+  `Gym # moved` are three rooms, and one that no `walk` names gets the usual walk with no warning.
+  `language: none` is a language that nobody speaks, so that family gets no meetings.
+- **Is `free: 5:30-18:30` a mistake?** It's read as starting in the morning, so a family that meant
+  17:30 may be booked earlier. Refusing it would also refuse one that's free from the morning.
+- **Can a teacher or an interpreter also be a parent?** The file has no way to say so, and a family
+  with the same name is taken to be someone else. The office has to give them separate free times.
 - **May a door list show when a separated household is coming?** It names every family, since the
   teacher has to know who is next. An office with a safety concern shouldn't post that list.
 
@@ -22,8 +35,8 @@
 ## Other rules
 - A family's wait is all the time between its first and last meetings that isn't spent in one,
   including walking and any break in its own free times.
-- When there isn't room for everyone, the requests that are left out are those whose loss keeps waits
-  shortest. The order of the file gives no priority, and a family may get no meeting at all.
+- When there isn't room for everyone, the search tries to leave out the requests whose loss keeps
+  waits shortest. The order of the file gives no priority, and a family may get no meeting at all.
 - A family keeps one interpreter where that's easy, but may change for a meeting or a shorter wait.
 - A language that no interpreter speaks isn't a mistake in the file. Those requests are unmet.
 - A reason counts only the times that would hold a whole meeting and that start on a step. So a
@@ -31,6 +44,7 @@
 - The direct walk is allowed between any two of someone's meetings, even if there's another meeting
   between them and the way round through its room is shorter.
 - Siblings who see the same teacher get a meeting each. The same child and teacher twice is a mistake.
+  `Ana, Leo sees` is read as one child, and so gets one meeting.
 - There's no walk within a room. Giving two rooms two different walks is a mistake, and so is naming
   a room that no teacher is in.
 - Free times are cut to the evening's hours, but a span that's wholly outside them is a mistake,
@@ -39,6 +53,7 @@
   language can't have a comma.
 - An interpreter with a teacher's name is that teacher. The two jobs need separate free times, with
   the longest walk from the teacher's room between them, or the file is refused.
+- Case is ignored by Unicode's general rules, so the Turkish `Sınıf` and `SINIF` are different names.
 - A line can end in any way that Unicode allows. Only LF, CR LF and CR count toward line numbers.
 - Only the first mistake that's found is reported, and then no sheets are printed. Sections are read
   a kind at a time, so it may not be the earliest in the file.

@@ -62,3 +62,69 @@ test "each failure has its exit code, and prints no sheets" with scenarios {
     expect run_command("").exit_code == 2
   })
 }
+
+// The first six lines of a file.
+fn with_okafor(hours: Str) -> Text {
+  "evening: Spring\nhours: {hours}\nminutes: 10\nwalking: 3\nteacher: Ms Okafor\nroom: A1\n"
+}
+
+test "separate households get a meeting each, though one alone could have three" with scenarios {
+  people = """
+    family: Jo
+      apart from: Sam
+      Ana sees: Ms Okafor
+      Leo sees: Ms Okafor
+      Mia sees: Ms Okafor
+    family: Sam
+      Ana sees: Ms Okafor
+    """
+  command = "- --only summary{each("", " --rounds 0", " --rounds 1")}"
+  with_tool(() => {
+    expect run_command(command, input: with_okafor("17:00-17:30") + people) == CommandResult {
+      stdout: "Spring\nSummary\n=======\nRequests booked: 2 of 4\nFamilies coming: 2 of 2\n",
+    }
+  })
+}
+
+test "a family gives up two meetings to free the interpreter for another's one" with scenarios {
+  file = """
+    evening: Spring
+      hours: 17:00-17:30
+      minutes: 10
+      walking: 0
+    teacher: Ms Okafor
+      room: A1
+      free: 17:00-17:10
+    teacher: Mr Bell
+      room: A2
+      free: 17:10-17:20
+    teacher: Mrs Ito
+      room: A3
+      free: 17:20-17:30
+    teacher: Dr Sato
+      room: Lab
+      minutes: 20
+      free: 17:10-17:30
+    interpreter: Amal
+      speaks: Arabic, French
+    family: Haddad
+      language: Arabic
+      Nour sees: Ms Okafor, Mr Bell, Mrs Ito
+    family: Diallo
+      language: French
+      Awa sees: Dr Sato
+    """
+  given_up = """
+    Spring
+    Requests that need another day
+    ==============================
+    Family  Child  Teacher  Interpreter for  Why
+    Haddad  Nour   Mr Bell  Arabic           the interpreters are booked or away whenever both can meet
+    Haddad  Nour   Mrs Ito  Arabic           the interpreters are booked or away whenever both can meet
+
+    """
+  command = "- --only unmet{each("", " --rounds 0")}"
+  with_tool(() => {
+    expect run_command(command, input: file) == CommandResult { stdout: given_up }
+  })
+}

@@ -112,6 +112,26 @@ pub spec fn is_full(evening: Evening, meetings: [Appointment]) -> Bool {
   every extra: Appointment { not is_valid(evening, meetings + [extra]) }
 }
 
+pub spec fn is_coming(meetings: [Appointment], family: FamilyId) -> Bool {
+  any meeting in meetings { meeting.family == family }
+}
+
+// `fewer` is what's left once the giver has given up some of its meetings, and kept at least one.
+pub spec fn gives_way(meetings: [Appointment], giver: FamilyId, fewer: [Appointment]) -> Bool {
+  is_coming(fewer, giver)
+    and (every meeting in fewer { meetings.has(meeting) })
+    and every meeting in meetings { meeting.family == giver or fewer.has(meeting) }
+}
+
+// A family that has no meeting couldn't get one even if one other family gave way.
+pub spec fn is_fair(evening: Evening, meetings: [Appointment]) -> Bool {
+  every giver: FamilyId, fewer: List<Appointment>, extra: Appointment {
+    if gives_way(meetings, giver, fewer) and not is_coming(meetings, extra.family) {
+      not is_valid(evening, fewer + [extra])
+    }
+  }
+}
+
 // How often a request appears, among the meetings and the unmet requests together.
 pub spec fn mentions(meetings: [Appointment], unmet: [RequestId], request: Int) -> Int {
   meetings.count(meeting => Int(meeting.request) == request) + unmet.count(id => Int(id) == request)

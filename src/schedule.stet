@@ -3,6 +3,7 @@
 
 import ./check
 import ./evening { Appointment, Evening, FamilyId, RequestId }
+import ./fairness
 import ./gaps
 import ./rules
 
@@ -13,6 +14,7 @@ pub type Schedule {
 }
   claim rules.is_valid(@evening, @appointments)
   claim rules.is_full(@evening, @appointments)
+  claim rules.is_fair(@evening, @appointments)
   claim every request in 0..@evening.requests.size {
     rules.mentions(@appointments, @unmet, request) == 1
   }
@@ -21,11 +23,13 @@ pub type Schedule {
     every meeting in @appointments { meeting.request != id }
   }
 
-// Returns none if the appointments break a rule, or leave a gap that an unmet request would fit.
+// Returns none if the appointments break a rule, leave a gap that an unmet request would fit, or
+// leave out a family that another could make room for.
 pub fn Schedule.approve(take evening: Evening, take appointments: List<Appointment>) -> Schedule? {
   claim (result is not none)
     == (rules.is_valid(old evening, old appointments)
-      and rules.is_full(old evening, old appointments))
+      and rules.is_full(old evening, old appointments)
+      and rules.is_fair(old evening, old appointments))
   claim if result is some(schedule) {
     schedule.evening == old evening and schedule.appointments == old appointments
   }
@@ -38,6 +42,7 @@ pub fn Schedule.approve(take evening: Evening, take appointments: List<Appointme
     cases unmet.has(extra.request)
   }
 
+  if not fairness.is_fair(evening, appointments) { return none }
   Schedule { evening, appointments, unmet }
 }
 

@@ -32,3 +32,15 @@ test "a schedule is refused if it has a gap that would fit, even at the very sta
   expect unmet_with("18:40-19:00", [(1, five + 100)]) is none
   expect unmet_with("18:40-19:00", [(1, five + 101)]) == [0, 2]
 }
+
+test "a schedule is refused if one family could give way to another that has nothing" {
+  evening = samples.small_evening(
+    "family: F\nAna sees: A\nLeo sees: A\nfamily: G\nBo sees: A",
+    free: [("A", "17:00-17:20")],
+  )
+  ana = evening.appointment(RequestId(0), five, none)
+  leo = evening.appointment(RequestId(1), five + 10, none)
+  bo = evening.appointment(RequestId(2), five + 10, none)
+  expect Schedule.approve(evening, [ana, leo]) is none
+  expect Schedule.approve(evening, [ana, bo]) is not none
+}

@@ -1,0 +1,171 @@
+// Whether a finished schedule leaves out a family that another could make room for. Like the check
+// for gaps, it shares no code with the search.
+
+import ./evening { Appointment, Evening, FamilyId, Request, RequestId }
+import ./gaps
+import ./rules
+
+pub fn is_fair(evening: Evening, meetings: [Appointment]) -> Bool {
+  proved require rules.is_valid(evening, meetings) and rules.is_full(evening, meetings)
+  claim result == rules.is_fair(evening, meetings)
+
+  // A family's only meeting is never given up. That alone rules out most requests, and quickly.
+  fixed = only_meetings(meetings)
+  proof filtering_keeps_the_rules(evening, meetings, fixed)
+  for id: RequestId, request in evening.requests {
+    invariant every giver: FamilyId, fewer: List<Appointment>, extra: Appointment {
+      if Int(extra.request) < Int(id) { not lets_in(evening, meetings, giver, fewer, extra) }
+    }
+
+    if meetings.any(meeting => meeting.family == request.family) { continue }
+    if not gaps.has_gap(evening, fixed, id) {
+      prove every giver: FamilyId, fewer: List<Appointment>, extra: Appointment {
+        if extra.request == id { not lets_in(evening, meetings, giver, fewer, extra) }
+      } by {
+        fits_among_fewer(evening, fewer, fixed, extra)
+      }
+
+      continue
+    }
+
+    if could_make_room(evening, meetings, id) { return false }
+  }
+
+  true
+}
+
+// By giving way, the giver makes room for the first meeting of another family.
+spec fn lets_in(
+  evening: Evening,
+  meetings: [Appointment],
+  giver: FamilyId,
+  fewer: [Appointment],
+  extra: Appointment,
+) -> Bool {
+  rules.gives_way(meetings, giver, fewer)
+    and not rules.is_coming(meetings, extra.family)
+    and rules.is_valid(evening, fewer + [extra])
+}
+
+// Some of the meetings, and none of them twice.
+spec fn is_part(part: [Appointment], meetings: [Appointment]) -> Bool {
+  (every meeting in part { meetings.has(meeting) }) and every i in 0..part.size {
+    every j in 0..i { part[i] != part[j] }
+  }
+}
+
+fn only_meetings(meetings: [Appointment]) -> List<Appointment> {
+  proved require is_part(meetings, meetings)
+  claim is_part(result, meetings)
+  claim every giver: FamilyId, fewer: List<Appointment> {
+    if rules.gives_way(meetings, giver, fewer) {
+      every meeting in result { fewer.has(meeting) }
+    }
+  }
+
+  meetings.filter(only => meetings.all(other => other.family != only.family or other == only))
+}
+
+// The most that a family can do is to keep just one of its meetings.
+fn keeping_only(meetings: [Appointment], kept: Appointment) -> List<Appointment> {
+  proved require is_part(meetings, meetings) and meetings.has(kept)
+  claim is_part(result, meetings) and rules.gives_way(meetings, kept.family, result)
+  claim every meeting in result { meeting.family != kept.family or meeting == kept }
+
+  meetings.filter(meeting => meeting.family != kept.family or meeting == kept)
+}
+
+// Whether the meeting could stand in the request's way.
+fn is_rival(evening: Evening, request: Request, meeting: Appointment) -> Bool {
+  needs_interpreter = evening.families.get(Int(request.family))?.language is not none
+  meeting.teacher == request.teacher
+    or (needs_interpreter and meeting.interpreter is not none)
+    or evening.separate.has((request.family, meeting.family))
+    or evening.separate.has((meeting.family, request.family))
+}
+
+fn could_make_room(evening: Evening, meetings: [Appointment], id: RequestId) -> Bool {
+  proved require rules.is_valid(evening, meetings) and rules.is_full(evening, meetings)
+  proved require evening.requests.get(Int(id)) is some(request)
+    and not rules.is_coming(meetings, request.family)
+  claim result == any giver: FamilyId, fewer: List<Appointment>, extra: Appointment {
+    extra.request == id and lets_in(evening, meetings, giver, fewer, extra)
+  }
+
+  rivals = meetings.filter(meeting => is_rival(evening, evening.requests[id], meeting))
+  for at, kept in meetings {
+    invariant every done in meetings[..at] {
+      every fewer: List<Appointment>, extra: Appointment {
+        if extra.request == id and fewer.has(done) {
+          not lets_in(evening, meetings, done.family, fewer, extra)
+        }
+      }
+    }
+
+    if not rivals.any(rival => rival.family == kept.family) {
+      prove every fewer: List<Appointment>, extra: Appointment {
+        if extra.request == id { not lets_in(evening, meetings, kept.family, fewer, extra) }
+      } by {
+        only_a_rival_can_help(evening, meetings, kept.family, fewer, extra)
+      }
+
+      continue
+    }
+
+    fewest = keeping_only(meetings, kept)
+    proof filtering_keeps_the_rules(evening, meetings, fewest)
+    if gaps.has_gap(evening, fewest, id) { return true }
+    prove every fewer: List<Appointment>, extra: Appointment {
+      if extra.request == id and fewer.has(kept) {
+        not lets_in(evening, meetings, kept.family, fewer, extra)
+      }
+    } by {
+      fits_among_fewer(evening, fewer, fewest, extra)
+    }
+  }
+
+  false
+}
+
+proof fn filtering_keeps_the_rules(evening: Evening, meetings: [Appointment], part: [Appointment]) {
+  require rules.is_valid(evening, meetings) and is_part(part, meetings)
+
+  claim rules.is_valid(evening, part)
+}
+
+proof fn fits_among_fewer(
+  evening: Evening,
+  meetings: [Appointment],
+  fewer: [Appointment],
+  extra: Appointment,
+) {
+  require rules.is_valid(evening, fewer)
+
+  claim if rules.is_valid(evening, meetings + [extra])
+      and every meeting in fewer { meetings.has(meeting) } {
+    rules.is_valid(evening, fewer + [extra])
+  }
+}
+
+// Any other family's meetings weren't in the way, so the schedule would have had a gap already.
+proof fn only_a_rival_can_help(
+  evening: Evening,
+  meetings: [Appointment],
+  giver: FamilyId,
+  fewer: [Appointment],
+  extra: Appointment,
+) {
+  require rules.is_valid(evening, meetings) and rules.is_full(evening, meetings)
+
+  claim if lets_in(evening, meetings, giver, fewer, extra) {
+    evening.requests.get(Int(extra.request)) is some(request) and any meeting in meetings {
+      meeting.family == giver and is_rival(evening, request, meeting)
+    }
+  }
+
+  if lets_in(evening, meetings, giver, fewer, extra) {
+    prove rules.is_valid(evening, fewer)
+    gaps.adding_one(evening, fewer, extra)
+    gaps.adding_one(evening, meetings, extra)
+  }
+}

@@ -27,19 +27,25 @@ test "twelve families fill every minute of three teachers' evenings" {
   expect schedule.unmet == []
 }
 
-// The unmet requests, and then the longest wait, worked out without the search's helpers.
-fn shortfall(evening: Evening, booked: [Appointment]) -> (Int, Int) {
+fn longest_wait(booked: [Appointment]) -> Int {
   waits = booked.map(meeting => {
     visit =
       booked.filter(other => other.family == meeting.family).sorted_by(other => other.time.start)
     List.filled_by(visit.size - 1, at => visit[at + 1].time.start - visit[at].time.end).sum()
   })
 
-  (evening.requests.size - booked.size, waits.max() else 0)
+  waits.max() else 0
+}
+
+// The families with no meeting, then the unmet requests, and then the longest wait, worked out
+// without the search's helpers.
+fn shortfall(evening: Evening, booked: [Appointment]) -> (Int, Int, Int) {
+  coming = Set.of(booked.map(meeting => meeting.family))
+  (evening.families.size - coming.size, evening.requests.size - booked.size, longest_wait(booked))
 }
 
 // Tries every way to book or skip each request from `next` on.
-fn least_shortfall(evening: Evening, booked: [Appointment], next: Size) -> (Int, Int) {
+fn least_shortfall(evening: Evening, booked: [Appointment], next: Size) -> (Int, Int, Int) {
   if next == evening.requests.size { return shortfall(evening, booked) }
 
   var least = least_shortfall(evening, booked, next + 1)
@@ -109,9 +115,9 @@ fn shortcuts(schedule: Schedule) -> List<Appointment> {
   schedule.appointments.flat_map(meeting => {
     others = schedule.appointments.filter(other => other != meeting)
     rest_of_visit = others.filter(other => other.family == meeting.family)
-    (_, wait) = shortfall(evening, rest_of_visit + [meeting])
+    wait = longest_wait(rest_of_visit + [meeting])
     samples.possible_meetings(evening, others, meeting.request)
-      .filter(moved => shortfall(evening, rest_of_visit + [moved]).1 < wait)
+      .filter(moved => longest_wait(rest_of_visit + [moved]) < wait)
   })
 }
 

@@ -4,6 +4,7 @@ The audit knows only the made-up details and the printed text, so it also covers
 the file and the printing, which the proofs don't. It takes the meetings from the family slips,
 checks them against the rules, and then works out what every other line has to say.
 """
+import bisect
 import itertools
 import os
 import re
@@ -75,13 +76,20 @@ class Bookings:
 
     def __init__(self, school, meetings):
         self.school, self.diaries, self.apart = school, defaultdict(list), defaultdict(list)
-        for m in sorted(meetings):
-            for name in filter(None, [m.teacher, m.family, m.interpreter]):
-                self.diaries[name].append(m)
+        for m in meetings:
+            self.write_in(m)
         for name, family in school.families.items():
             for other in family.apart_from:
                 self.apart[name].append(other)
                 self.apart[other].append(name)
+
+    def write_in(self, m):
+        for name in filter(None, [m.teacher, m.family, m.interpreter]):
+            bisect.insort(self.diaries[name], m)
+
+    def strike_out(self, m):
+        for name in filter(None, [m.teacher, m.family, m.interpreter]):
+            self.diaries[name].remove(m)
 
     def can_be_at_both(self, a, b):
         first, second = sorted([a, b])
@@ -144,6 +152,23 @@ class Bookings:
             return KEPT_APART
         return None
 
+    def rivals(self, family_name, teacher_name):
+        """The families that have the teacher or a suitable interpreter, or are kept apart."""
+        language = self.school.families[family_name].language
+        staff = [teacher_name] + [name for name, i in self.school.interpreters.items() if language in i.speaks]
+        return {m.family for name in staff for m in self.diaries[name]}.union(self.apart[family_name])
+
+    def check_nobody_could_give_way(self, family_name, child, teacher_name):
+        for giver in self.rivals(family_name, teacher_name):
+            visit = self.diaries[giver]
+            for kept in visit:
+                given_up = [m for m in visit if m != kept]
+                for m in given_up:
+                    self.strike_out(m)
+                assert self.reason(family_name, child, teacher_name), (family_name, kept)
+                for m in given_up:
+                    self.write_in(m)
+
 
 def check_table(school, lines, columns, diary):
     """The table has these meetings in order, and nothing else. An empty column is left out."""
@@ -204,6 +229,9 @@ def audit(school, printed):
     bookings = Bookings(school, meetings)
     bookings.check_rules(meetings)
     reasons = check_unmet_list(bookings, sheets["Requests that need another day"], unmet)
+    for family, child, teacher in unmet:
+        if not bookings.diaries[family]:
+            bookings.check_nobody_could_give_way(family, child, teacher)
 
     diaries, waits = bookings.diaries, {}
     for name in school.families:

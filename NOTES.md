@@ -8,9 +8,6 @@
 - **Is one more meeting worth a long wait?** The spec doesn't say. Booking a request always comes
   first, so only a family's own free times limit its stay. In an overbooked school, that can mean three
   and a half hours for 55 minutes of meetings. The alternative is a limit on the wait.
-- **Should every family get a meeting before another gets several?** Only the total counts now. So
-  of two separate households, one may get all of a teacher's time and the other none, if sharing
-  would lose a meeting to the separation.
 - **Should sheets that have gone home survive an edit?** Each run starts afresh, so one late family
   can move nine in ten of the others. The alternative is to keep the earlier bookings.
 - **Should the file list its rooms and languages?** Any spelling is accepted now. `Gym`, `The gym` and
@@ -31,12 +28,15 @@
 5. Nobody is booked at a time when they aren't free.
 6. A family that needs an interpreter has one who speaks its language, at every meeting.
 7. No request is sent to another day while the timetable has a gap that would fit it.
+8. No family is left without a meeting if one other family could make room for it by giving up some
+   of its own meetings while keeping at least one, with no meeting moved. This holds with any
+   `--rounds`, even 0.
 
 ## Other rules
 - A family's wait is all the time between its first and last meetings that isn't spent in one,
   including walking and any break in its own free times.
-- When there isn't room for everyone, the search tries to leave out the requests whose loss keeps
-  waits shortest. The order of the file gives no priority, and a family may get no meeting at all.
+- The order of the file gives no priority. Once a family has one meeting, nothing evens out the rest,
+  so one may get three and another one.
 - A family keeps one interpreter where that's easy, but may change for a meeting or a shorter wait.
 - A language that no interpreter speaks isn't a mistake in the file. Those requests are unmet.
 - A reason counts only the times that would hold a whole meeting and that start on a step. So a

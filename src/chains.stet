@@ -5,6 +5,7 @@
 import random { Rng }
 import ./clock { Span, Time }
 import ./evening { Appointment, FamilyId, RequestId }
+import ./sharing
 import ./timetable { Diary, Timetable }
 import ./visits
 
@@ -14,13 +15,21 @@ const max_links = 4
 // Moving whole visits gets out of more dead ends, but takes over ten times as long.
 const whole_visit_share = 0.2
 
-// How badly off a family is, or several in total. Lower is better, and any booking outweighs any
-// wait. Squaring makes one long wait count for more than several short ones.
-data Hardship { unmet: Int = 0, squared_wait: Int = 0, interpreter_changes: Int = 0 }
+// How badly off a family is, or several in total. Lower is better. A family with no meeting
+// outweighs any number of bookings, and any booking outweighs any wait. Squaring makes one long
+// wait count for more than several short ones.
+data Hardship {
+  left_out: Int = 0,
+  unmet: Int = 0,
+  squared_wait: Int = 0,
+  interpreter_changes: Int = 0,
+}
+
 Hardship is Ordered
 
 fn Hardship.plus(self, other: Hardship) -> Hardship {
   Hardship {
+    left_out: @left_out + other.left_out,
     unmet: @unmet + other.unmet,
     squared_wait: @squared_wait + other.squared_wait,
     interpreter_changes: @interpreter_changes + other.interpreter_changes,
@@ -30,6 +39,7 @@ fn Hardship.plus(self, other: Hardship) -> Hardship {
 fn hardship(board: Timetable, family: FamilyId, visit: [Appointment]) -> Hardship {
   wait = timetable.wait(visit)
   Hardship {
+    left_out: if visit.is_empty() { 1 } else { 0 },
     unmet: board.requests_of[family].size - visit.size,
     squared_wait: wait * wait,
     interpreter_changes: timetable.interpreter_changes(visit),
@@ -100,7 +110,7 @@ fn Chain.undo(self, edit board: Timetable) {
 }
 
 // A chain that's no worse is kept too, since moving visits about opens up other chains. Only an
-// extra booking justifies a wait that's longer than `longest`.
+// extra family or booking justifies a wait that's longer than `longest`.
 fn Chain.is_worth_keeping(self, board: Timetable, longest: Int) -> Bool {
   var before = Hardship {}, after = Hardship {}
   for family, original in @originals {
@@ -108,7 +118,7 @@ fn Chain.is_worth_keeping(self, board: Timetable, longest: Int) -> Bool {
     after = after.plus(hardship(board, family, board.families[family]))
   }
 
-  after.unmet < before.unmet
+  (after.left_out, after.unmet) < (before.left_out, before.unmet)
     or (after <= before
       and @originals.all((family, _) => timetable.wait(board.families[family]) <= longest))
 }
@@ -118,11 +128,16 @@ fn Chain.biggest_loser(self, board: Timetable) -> FamilyId? {
   losses = @originals.map((family, original) => {
     before = hardship(board, family, original)
     after = hardship(board, family, board.families[family])
-    (after.unmet - before.unmet, after.squared_wait - before.squared_wait, family)
+    loss = (
+      after.left_out - before.left_out,
+      after.unmet - before.unmet,
+      after.squared_wait - before.squared_wait,
+    )
+    (loss, family)
   })
 
-  (unmet, squared_wait, family) = try losses.max()
-  if (unmet, squared_wait) > (0, 0) { family } else { none }
+  (loss, family) = try losses.max()
+  if loss > (0, 0, 0) { family } else { none }
 }
 
 // Picks a time that the family might like better for one of its requests. That's usually next to
@@ -199,7 +214,7 @@ fn run_round(edit board: Timetable, edit rng: Rng) {
   for family in by_wait { try_chain(edit board, family, longest, edit rng) }
 
   // A visit that has moved may have left room for someone who wasn't in its chain.
-  for family in everyone { visits.fill_gaps(edit board, family) }
+  _ = sharing.share_out(edit board)
 }
 
 // Changes one family's visit, and undoes that unless it helps. Returns whether it did.
@@ -233,7 +248,7 @@ fn tighten(edit board: Timetable, family: FamilyId) -> Bool {
 }
 
 // Room that has been saved until now won't be used, so it goes to shortening waits. This ends,
-// since each change helps one family and costs the others nothing.
+// since each change lets one more family in, or helps one and costs the others nothing.
 fn settle(edit board: Timetable) {
   board.saves_room = false
   var is_settled = false
@@ -242,6 +257,8 @@ fn settle(edit board: Timetable) {
     for family: FamilyId, _ in board.evening.families {
       if tighten(edit board, family) { is_settled = false }
     }
+
+    if sharing.share_out(edit board) { is_settled = false }
   }
 }
 

@@ -60,16 +60,20 @@ test "a family moves to free an interpreter, or the time that a separate househo
   expect visits_after(20, separate) == ["18:00 A", "17:00 B"]
 }
 
-test "a round keeps every rule, loses no booking, and only lengthens the longest wait to gain one" (
-  seed: u32,
-) {
+// Lower is better: more families, then more meetings, and then a shorter longest wait.
+fn standing(board: Timetable) -> (Int, Int, Int) {
+  coming = board.families.items.count(visit => not visit.is_empty())
+  (-coming, -board.appointments().size, longest_wait(board))
+}
+
+test "a round keeps every rule, and only gives up a lesser aim for a greater one" (seed: u32) {
   evening = samples.random_evening(seed)
   var board = Timetable.new(evening), rng = random.new(seed)
   visits.book_everyone(edit board)
   for _ in 0..3 {
-    before = (-board.appointments().size, longest_wait(board))
+    before = standing(board)
     run_round(edit board, edit rng)
     expect Schedule.approve(evening, board.appointments()) is not none
-    expect (-board.appointments().size, longest_wait(board)) <= before
+    expect standing(board) <= before
   }
 }

@@ -6,6 +6,7 @@ import ./meaning
 import ./outline { Section }
 import ./rules
 import ./schedule { Schedule }
+import ./sharing
 import ./timetable { Timetable }
 import ./visits
 
@@ -16,9 +17,10 @@ pub fn plan(evening: Evening, rounds: Size = default_rounds) -> Schedule {
 
   var board = Timetable.new(evening)
   visits.book_everyone(edit board)
+  _ = sharing.share_out(edit board)
   chains.improve(edit board, rounds)
   Schedule.approve(evening, board.appointments())
-    else panic("the search only books meetings in their openings, and leaves no opening unused")
+    else panic("the search books only in openings, leaves none unused, and ends by sharing out")
 }
 
 // The harms again, now in terms of what the office typed. These join the reader's proof to the

@@ -73,6 +73,14 @@ pub fn Timetable.cancel_visit(edit self, family: FamilyId) {
   while @families[family].last() is some(meeting) { @cancel(meeting) }
 }
 
+// Returns the visit that the family had.
+pub fn Timetable.replace_visit(edit self, family: FamilyId, visit: [Appointment]) -> Diary {
+  original = copy @families[family]
+  @cancel_visit(family)
+  for meeting in visit { @book(meeting) }
+  original
+}
+
 pub fn Timetable.appointments(self) -> List<Appointment> {
   @families.items.flat_map(diary => diary)
 }
@@ -173,6 +181,11 @@ pub fn Timetable.openings(self, id: RequestId, allowed: [Span]) -> List<Opening>
   }
 
   openings
+}
+
+pub fn Timetable.has_room_for(self, meeting: Appointment) -> Bool {
+  allowed = clock.intersect(@stretches(meeting.family), [meeting.time])
+  @openings(meeting.request, allowed).any(opening => opening.interpreter == meeting.interpreter)
 }
 
 // A meeting in the middle of a teacher's gap can leave a few useless minutes on each side, and so

@@ -88,7 +88,7 @@ fn wishes_within(board: Timetable, family: FamilyId, stretch: Span) -> List<Wish
 
 // Only the two ends of an opening are worth trying, since a visit can slide until one of its
 // meetings reaches an end. That also keeps teachers' meetings back to back.
-fn meetings_at_ends(
+pub fn meetings_at_ends(
   evening: Evening,
   request: RequestId,
   openings: [Opening],

@@ -1,5 +1,6 @@
 import ./samples { small_evening }
 import ./schedule { Schedule }
+import ./sharing
 
 fn visits_for(evening: Evening) -> List<Text> {
   var board = Timetable.new(evening)
@@ -57,6 +58,7 @@ test "the first draft keeps every rule" (seed: u32) {
   evening = samples.random_evening(seed)
   var board = Timetable.new(evening)
   book_everyone(edit board)
+  _ = sharing.share_out(edit board)
   expect Schedule.approve(evening, board.appointments()) is not none
 }
 

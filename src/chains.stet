@@ -62,6 +62,16 @@ fn Link.families(self) -> List<FamilyId> {
   families
 }
 
+// Adds about half of the households that the link's family is kept apart from.
+fn Link.families_and_some_apart(self, board: Timetable, edit rng: Rng) -> List<FamilyId> {
+  var families = @families()
+  for other in board.apart_from[@family] {
+    if rng.chance(0.5) { families.push_unique(other) }
+  }
+
+  families
+}
+
 fn Chain.remember(edit self, board: Timetable, family: FamilyId) {
   _ = @originals.get_or_insert(family, board.families[family])
 }
@@ -78,13 +88,32 @@ fn Chain.shift_meetings(edit self, edit board: Timetable, link: Link) {
   for family in families { visits.fill_gaps(edit board, family) }
 }
 
-// Plans each of the link's visits afresh, and perhaps those of the family's separate households.
-fn Chain.shift_visits(edit self, edit board: Timetable, link: Link, edit rng: Rng) {
-  var families = link.families()
-  for other in board.apart_from[link.family] {
-    if rng.chance(0.5) { families.push_unique(other) }
+// For a family that has been left out. Its separate households may have to move too, even if
+// they're nowhere near the time. Whoever is left with nothing gets one meeting before anyone gets
+// more.
+fn Chain.shift_for_newcomer(edit self, edit board: Timetable, link: Link, edit rng: Rng) {
+  families = link.families_and_some_apart(board, edit rng)
+  for family in families { @remember(board, family) }
+  for meeting in link.obstacles { board.cancel(meeting) }
+  for family in families {
+    if family == link.family or board.apart_from[link.family].has(family) {
+      board.cancel_visit(family)
+    }
   }
 
+  visits.fit_in(edit board, link.request, link.wanted.start)
+  for family in families {
+    if board.families[family].is_empty() and rng.choice(board.unbooked(family)) is some(request) {
+      visits.fit_in(edit board, request, board.evening.hours.start)
+    }
+  }
+
+  for family in families { visits.fill_gaps(edit board, family) }
+}
+
+// Plans each of the link's visits afresh, and perhaps those of the family's separate households.
+fn Chain.shift_visits(edit self, edit board: Timetable, link: Link, edit rng: Rng) {
+  families = link.families_and_some_apart(board, edit rng)
   for family in families {
     @remember(board, family)
     board.cancel_visit(family)
@@ -184,10 +213,13 @@ fn pick_link(board: Timetable, family: FamilyId, edit rng: Rng) -> Link? {
 fn try_chain(edit board: Timetable, first: FamilyId, longest: Int, edit rng: Rng) {
   var chain = Chain {}, mover = first
   moves_whole_visits = rng.chance(whole_visit_share)
+  is_for_newcomer = board.families[first].is_empty()
   for _ in 0..max_links {
     link = pick_link(board, mover, edit rng) else continue
     if moves_whole_visits {
       chain.shift_visits(edit board, link, edit rng)
+    } else if is_for_newcomer {
+      chain.shift_for_newcomer(edit board, link, edit rng)
     } else {
       chain.shift_meetings(edit board, link)
     }

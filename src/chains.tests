@@ -77,3 +77,25 @@ test "a round keeps every rule, and only gives up a lesser aim for a greater one
     expect standing(board) <= before
   }
 }
+
+// Neither can make room alone, and whichever is planned afresh would take the whole half hour.
+test "two families both give way to a household that's apart from each" {
+  people = """
+    family: F
+      Ana sees: A
+      Leo sees: A
+      Mia sees: A
+    family: G
+      Bo sees: B
+      Cy sees: B
+      Di sees: B
+    family: H
+      apart from: F, G
+      El sees: C
+      Flo sees: C
+    """
+  half_hour = "17:00-17:30"
+  evening = small_evening(people, free: [("A", half_hour), ("B", half_hour), ("C", half_hour)])
+  expect visits_after(0, evening) == ["17:00 A, 17:10 A, 17:20 A", "17:00 B, 17:10 B, 17:20 B", ""]
+  expect not visits_after(20, evening).has("")
+}

@@ -128,3 +128,18 @@ test "a family gives up two meetings to free the interpreter for another's one" 
     expect run_command(command, input: file) == CommandResult { stdout: given_up }
   })
 }
+
+// The lines follow Ms Okafor's section, so the first of them is line 7.
+fn expect_refusal(lines: Str, message: Str) {
+  with_tool(() => {
+    expect run_command("-", input: with_okafor("17:00-19:00") + lines)
+      == CommandResult { exit_code: 1, stderr: "-: {message}\n" }
+  })
+}
+
+test "5:30 typed for 17:30 is refused" with scenarios {
+  expect_refusal(
+    "family: Jo\nfree: 5:30-18:30\nAna sees: Ms Okafor",
+    "line 8: 05:30-18:30 starts in the morning: write 17:30 if that was meant, or the opening time",
+  )
+}

@@ -197,3 +197,34 @@ test "a teacher who also interprets can't be offered for both jobs at once" {
   expect mistake_in("{both}\nfree: {each("17:32-17:57", "17:33-17:58")}") == refusal
   expect mistake_in("{both}\nfree: 17:33-17:57") == "accepted"
 }
+
+// Each takes three lines.
+const free_people = [
+  "teacher: Cox\nroom: A1\nminutes: 5",
+  "interpreter: Amal\nspeaks: Urdu\n",
+  "family: Jo\nAna sees: Bell\n",
+]
+
+// The free times are on line 10.
+fn file_with(hours: Str, person: Str, free: Str) -> Text {
+  "evening: Spring\nhours: {hours}\nminutes: 10\nwalking: 3\nteacher: Bell\nroom: A1\n"
+    + "{person}\nfree: {free}"
+}
+
+test "a start that's typed on the 12-hour clock never makes anyone free for longer" (seed: u32) {
+  noon = 12 * 60
+  var rng = random.new(seed)
+  opens = rng.between(noon, 22 * 60)
+  hours = Span { start: opens, end: opens + rng.between(1, 120) }
+  start = rng.between(max(opens - 30, noon), hours.end - 1)
+  meant = Span { start, end: rng.between(max(start, opens) + 1, 24 * 60) }
+  slip = Span { ..meant, start: start - noon }
+  person = free_people[rng.below(3)]
+  earlier = if rng.chance(0.5) { Span { ..hours, end: opens + 1 }.text() + ", " } else { "" }
+  read = read_evening(file_with(hours.text(), person, earlier + slip.text())) catch e {
+    expect start > opens and e.line == 10 and e.message.contains(clock.time_text(start))
+    return
+  }
+
+  expect read == read_evening(file_with(hours.text(), person, earlier + meant.text()))
+}

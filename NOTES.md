@@ -13,8 +13,6 @@
 - **Should the file list its rooms and languages?** Any spelling is accepted now. `Gym`, `The gym` and
   `Gym # moved` are three rooms, and one that no `walk` names gets the usual walk with no warning.
   `language: none` is a language that nobody speaks, so that family gets no meetings.
-- **Is `free: 5:30-18:30` a mistake?** It's read as starting in the morning, so a family that meant
-  17:30 may be booked earlier. Refusing it would also refuse one that's free from the morning.
 - **Can a teacher or an interpreter also be a parent?** The file has no way to say so, and a family
   with the same name is taken to be someone else. The office has to give them separate free times.
 - **May a door list show when a separated household is coming?** It names every family, since the
@@ -49,6 +47,9 @@
   a room that no teacher is in.
 - Free times are cut to the evening's hours, but a span that's wholly outside them is a mistake,
   since it's probably 5:00 typed for 17:00. An evening can't run past midnight.
+- A free span that starts before the opening is a mistake too, if twelve hours after its start is
+  later than the opening, and earlier than both its end and the evening's. That refuses `5:30-18:30`
+  in an evening of 17:00-19:00, and also `00:00-24:00` if the hours run across noon.
 - Two families, teachers or interpreters can't share a name. The name of a family, teacher, room or
   language can't have a comma.
 - An interpreter with a teacher's name is that teacher. The two jobs need separate free times, with

@@ -107,6 +107,13 @@ fn read_free(section: Section, hours: Span) -> List<Span> {
       fail field.mistake("{span.text()} is outside the evening's hours, {hours.text()}")
     }
 
+    // The same slip in just the start would make someone free before they can come.
+    meant = span.start + clock.minutes_per_day / 2
+    if span.start < hours.start < meant < min(span.end, hours.end) {
+      advice = "write {clock.time_text(meant)} if that was meant, or the opening time"
+      fail field.mistake("{span.text()} starts in the morning: {advice}")
+    }
+
     spans.push(Span { start: max(span.start, hours.start), end: min(span.end, hours.end) })
   }
 

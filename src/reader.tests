@@ -228,3 +228,21 @@ test "a start that's typed on the 12-hour clock never makes anyone free for long
 
   expect read == read_evening(file_with(hours.text(), person, earlier + meant.text()))
 }
+
+fn is_accepted(hours: Str, free: Str) -> Bool {
+  _ = read_evening(file_with(hours, free_people[2], free)) catch _ { return false }
+  true
+}
+
+test is_accepted {
+  "17:00-19:00", "9:00-18:30"  => true
+  "17:00-19:00", "00:00-24:00" => true
+  "17:00-19:00", "5:00-18:30"  => true
+  "17:00-19:00", "5:01-18:30"  => false
+  "17:00-19:00", "6:29-18:30"  => false
+  "17:00-19:00", "6:30-18:30"  => true
+  "17:00-19:00", "6:59-20:00"  => false
+  "17:00-19:00", "7:00-20:00"  => true
+  "5:30-19:00", "5:30-18:30"   => true
+  "5:30-19:00", "5:29-18:30"   => false
+}

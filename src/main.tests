@@ -143,3 +143,49 @@ test "5:30 typed for 17:30 is refused" with scenarios {
     "line 8: 05:30-18:30 starts in the morning: write 17:30 if that was meant, or the opening time",
   )
 }
+
+test "a comment after a room's name doesn't make a new room" with scenarios {
+  lines = """
+    teacher: Mr Bell
+      room: Gym # moved
+    teacher: Coach Reid
+      room: Gym
+    walk: 8
+      from: Gym
+      to: A1
+    family: Jo
+      Ana sees: Ms Okafor, Mr Bell
+    """
+  expect_refusal(lines, `line 8: a comment needs its own line, and any other "#" a digit after it`)
+}
+
+test "room numbers, comment lines and times from the morning are accepted" with scenarios {
+  file = """
+    evening: Spring
+      hours: 17:00-19:00
+      minutes: 10
+      walking: 3
+      # moved # twice
+    teacher: Ms Okafor
+      room: Room #4
+      free: 9:00-17:10
+    teacher: Mr Bell
+      room: Room #5
+      free: 00:00-24:00
+    family: Jo
+      free: 5:00-17:23
+      Ana sees: Ms Okafor, Mr Bell
+    """
+  printed = """
+    Spring
+    Family slip: Jo
+    ===============
+    Time         Room     Teacher    Child  Then
+    17:00-17:10  Room #4  Ms Okafor  Ana    3 min walk
+    17:13-17:23  Room #5  Mr Bell    Ana
+
+    """
+  with_tool(() => {
+    expect run_command("- --only slips", input: file) == CommandResult { stdout: printed }
+  })
+}

@@ -1,3 +1,6 @@
+import random
+import ./samples
+
 test "groups lines into sections, whatever their spacing" {
   file = "\u{FEFF}# Staff\r\nTeacher :  Ms\u{A0}Okafor \r\n\tfree: 17:00-18:00\r\n\r\nfamily: Diaz"
   expect parse(file) == [
@@ -39,4 +42,23 @@ test "a pasted name loses its direction marks" {
 
 test "lines are numbered as an editor numbers them" {
   expect parse("teacher: Bell\r\n\r\u{C}\nroom A1") fails Mistake { line: 4, .. }
+}
+
+test "a comment is never read as part of a line, wherever it begins" (seed: u32) {
+  var rng = random.new(seed), lines = samples.random_file(seed).lines().map(line => "{line}")
+  at = rng.below(lines.size)
+  column = if rng.chance(0.5) { lines[at].size } else { rng.between(1, lines[at].size) }
+  lines[at] = lines[at][..column] + each(" # moved", "#moved", "#", "# 4", "##4", "#4 # new", "#٤")
+  _ = parse(lines.join("\n")) catch e {
+    expect e.line == at + 1 and e.message.contains("a comment needs its own line")
+    return
+  }
+
+  panic("accepted {lines[at]}")
+}
+
+test "a number sign before a digit is kept, on either side of the colon" {
+  number = "#{each(0..10)}"
+  expect parse("family: Jo\nTwin {number} sees: {number}")[0].fields
+    == [Field { line: 2, key: "Twin {number} sees", value: number }]
 }

@@ -10,8 +10,8 @@
   and a half hours for 55 minutes of meetings. The alternative is a limit on the wait.
 - **Should sheets that have gone home survive an edit?** Each run starts afresh, so one late family
   can move nine in ten of the others. The alternative is to keep the earlier bookings.
-- **Should the file list its rooms and languages?** Any spelling is accepted now. `Gym`, `The gym` and
-  `Gym # moved` are three rooms, and one that no `walk` names gets the usual walk with no warning.
+- **Should the file list its rooms and languages?** Any spelling is accepted now. `Gym` and `The gym`
+  are two rooms, and one that no `walk` names gets the usual walk with no warning.
   `language: none` is a language that nobody speaks, so that family gets no meetings.
 - **Can a teacher or an interpreter also be a parent?** The file has no way to say so, and a family
   with the same name is taken to be someone else. The office has to give them separate free times.

@@ -55,6 +55,11 @@ pub fn Section.allow_only(self, keys: [Str]) {
   }
 }
 
+// A "#" begins a comment, unless it's a number sign, as in "Room #4".
+fn has_comment(text: Str) -> Bool {
+  text.split('#').list()[1..].any(after => after.get(0) is not some('0'..='9'))
+}
+
 // Returns none for a blank line or a comment.
 fn parse_line(typed: Str, line: Int) -> Field? {
   text = spelling.tidy(typed)
@@ -62,6 +67,13 @@ fn parse_line(typed: Str, line: Int) -> Field? {
 
   if text.char_list().any(character => character.is_unsafe_to_print()) {
     fail Mistake { line, message: "there's a control character in this line" }
+  }
+
+  if has_comment(text) {
+    fail Mistake {
+      line,
+      message: `a comment needs its own line, and any other "#" a digit after it`,
+    }
   }
 
   (key, some(value)) = text.cut(':') else fail Mistake { line, message: "expected \"key: value\"" }

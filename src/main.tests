@@ -189,3 +189,26 @@ test "room numbers, comment lines and times from the morning are accepted" with 
     expect run_command("- --only slips", input: file) == CommandResult { stdout: printed }
   })
 }
+
+test "a family whose language is none is booked without an interpreter" with scenarios {
+  family = "family: Jo\nlanguage: None\nfree: 17:30-17:40\nAna sees: Ms Okafor"
+  printed = """
+    Spring
+    Family slip: Jo
+    ===============
+    Time         Room  Teacher    Child
+    17:30-17:40  A1    Ms Okafor  Ana
+
+    """
+  with_tool(() => {
+    expect run_command("- --only slips", input: with_okafor("17:00-19:00") + family)
+      == CommandResult { stdout: printed }
+  })
+}
+
+test "an interpreter can't speak none" with scenarios {
+  expect_refusal(
+    "interpreter: Amal\nspeaks: {each("Arabic, none", "NONE")}\nfamily: Jo\nAna sees: Ms Okafor",
+    `line 8: "none" isn't a language that an interpreter can speak`,
+  )
+}

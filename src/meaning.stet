@@ -141,6 +141,7 @@ pub spec fn gives_interpreter(
     and gives_free_times(section, hours, interpreter.free)
     and line(section, "speaks") is some(speaks)
     and speaks.items() returns items
+    and (every item in items { not item.equals_no_case_ascii("none") })
     and items.size == interpreter.languages.size
     and every at, id in interpreter.languages { is_named(languages, Int(id), items[at]) }
 }
@@ -148,11 +149,12 @@ pub spec fn gives_interpreter(
 pub spec fn gives_family(section: Section, hours: Span, languages: [Text], family: Family) -> Bool {
   family.name == section.heading.value
     and gives_free_times(section, hours, family.free)
-    and if line(section, "language") is some(needed) {
-      family.language is some(id) and is_named(languages, Int(id), needed.value)
-    } else {
-      family.language is none
-    }
+    and if line(section, "language") is some(needed)
+        and not needed.value.equals_no_case_ascii("none") {
+          family.language is some(id) and is_named(languages, Int(id), needed.value)
+        } else {
+          family.language is none
+        }
 }
 
 pub spec fn gives_teachers(

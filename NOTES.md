@@ -12,7 +12,6 @@
   can move nine in ten of the others. The alternative is to keep the earlier bookings.
 - **Should the file list its rooms and languages?** Any spelling is accepted now. `Gym` and `The gym`
   are two rooms, and one that no `walk` names gets the usual walk with no warning.
-  `language: none` is a language that nobody speaks, so that family gets no meetings.
 - **Can a teacher or an interpreter also be a parent?** The file has no way to say so, and a family
   with the same name is taken to be someone else. The office has to give them separate free times.
 - **May a door list show when a separated household is coming?** It names every family, since the
@@ -37,6 +36,7 @@
   so one may get three and another one.
 - A family keeps one interpreter where that's easy, but may change for a meeting or a shorter wait.
 - A language that no interpreter speaks isn't a mistake in the file. Those requests are unmet.
+- Two `language` lines for one family are a mistake, even if one of them says `none`.
 - A reason counts only the times that would hold a whole meeting and that start on a step. So a
   teacher and a family who share 9 minutes have "no time in common" for a meeting of 10.
 - The direct walk is allowed between any two of someone's meetings, even if there's another meeting

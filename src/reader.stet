@@ -84,11 +84,13 @@ fn read_span(text: Str, field: Field) -> Span {
     else fail field.mistake("expected times such as 17:00-18:30, but found \"{text}\"")
 }
 
+fn says_none(text: Str) -> Bool { text.equals_no_case_ascii("none") }
+
 fn read_free(section: Section, hours: Span) -> List<Span> {
   claim if succeeds { meaning.gives_free_times(section, hours, result) }
 
   field = section.optional("free") else return [hours]
-  if field.value.equals_no_case_ascii("none") { return [] }
+  if says_none(field.value) { return [] }
 
   items = field.items()
   var spans = List<Span>()
@@ -187,9 +189,14 @@ fn read_interpreter(section: Section, hours: Span, edit languages: Names) -> Int
 
   section.allow_only(["speaks", "free"])
   speaks = section.required("speaks")
+  spoken = speaks.items()
+  if spoken.any(name => says_none(name)) {
+    fail speaks.mistake(`"none" isn't a language that an interpreter can speak`)
+  }
+
   Interpreter {
     name: section.heading.value,
-    languages: language_ids(speaks.items(), edit languages),
+    languages: language_ids(spoken, edit languages),
     free: read_free(section, hours),
   }
 }
@@ -233,7 +240,11 @@ fn read_family(section: Section, hours: Span, edit languages: Names) -> Family {
   language = section.optional("language").map(field => read_name(field))
   Family {
     name: read_name(section.heading),
-    language: language.map(name => LanguageId(languages.find_or_add(name))),
+    language: if language is some(name) and not says_none(name) {
+      LanguageId(languages.find_or_add(name))
+    } else {
+      none
+    },
     free: read_free(section, hours),
   }
 }

@@ -212,3 +212,10 @@ test "an interpreter can't speak none" with scenarios {
     `line 8: "none" isn't a language that an interpreter can speak`,
   )
 }
+
+test "two children on one line are refused" with scenarios {
+  expect_refusal(
+    "family: Jo\n{each("Ana, Leo", "Ana,Leo", "Ana,")} sees: Ms Okafor",
+    "line 8: a child's name can't have a comma in it: write one line for each child",
+  )
+}

@@ -204,6 +204,11 @@ pub spec fn is_asked(sections: [Section], teachers: [Text], request: Request) ->
     and any field in section.fields { asks_for(field, teachers, request) }
 }
 
+// A comma makes a list everywhere else in the file, so a name with one would be several children.
+pub spec fn has_one_child_each(requests: [Request]) -> Bool {
+  every request in requests { not request.child.has(',') }
+}
+
 pub spec fn has_each_once(requests: [Request]) -> Bool {
   every i in 0..requests.size {
     every j in 0..i { requests[i] != requests[j] }
@@ -211,7 +216,7 @@ pub spec fn has_each_once(requests: [Request]) -> Bool {
 }
 
 pub spec fn gives_requests(sections: [Section], teachers: [Text], requests: [Request]) -> Bool {
-  has_each_once(requests) and every request: Request {
+  has_each_once(requests) and has_one_child_each(requests) and every request: Request {
     requests.has(request) == is_asked(sections, teachers, request)
   }
 }

@@ -251,6 +251,7 @@ fn read_family(section: Section, hours: Span, edit languages: Names) -> Family {
 
 fn read_requests(section: Section, family: FamilyId, teachers: Names) -> List<Request> {
   claim if succeeds { meaning.has_each_once(result) }
+  claim if succeeds { meaning.has_one_child_each(result) }
   claim if succeeds {
     every request: Request {
       result.has(request)
@@ -350,7 +351,7 @@ fn read_households(
   var separate = List<(FamilyId, FamilyId)>()
   for index, section in sections {
     invariant meaning.gives_families(sections[..index], hours, languages.typed, families)
-    invariant meaning.has_each_once(requests)
+    invariant meaning.has_each_once(requests) and meaning.has_one_child_each(requests)
     invariant every request: Request {
       requests.has(request)
         == (Int(request.family) < index and meaning.is_asked(sections, teachers.typed, request))

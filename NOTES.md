@@ -42,7 +42,6 @@
 - The direct walk is allowed between any two of someone's meetings, even if there's another meeting
   between them and the way round through its room is shorter.
 - Siblings who see the same teacher get a meeting each. The same child and teacher twice is a mistake.
-  `Ana, Leo sees` is read as one child, and so gets one meeting.
 - There's no walk within a room. Giving two rooms two different walks is a mistake, and so is naming
   a room that no teacher is in.
 - Free times are cut to the evening's hours, but a span that's wholly outside them is a mistake,
@@ -50,8 +49,8 @@
 - A free span that starts before the opening is a mistake too, if twelve hours after its start is
   later than the opening, and earlier than both its end and the evening's. That refuses `5:30-18:30`
   in an evening of 17:00-19:00, and also `00:00-24:00` if the hours run across noon.
-- Two families, teachers or interpreters can't share a name. The name of a family, teacher, room or
-  language can't have a comma.
+- Two families, teachers or interpreters can't share a name. The name of a family, child, teacher,
+  room or language can't have a comma.
 - An interpreter with a teacher's name is that teacher. The two jobs need separate free times, with
   the longest walk from the teacher's room between them, or the file is refused.
 - Case is ignored by Unicode's general rules, so the Turkish `Sınıf` and `SINIF` are different names.

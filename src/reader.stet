@@ -267,6 +267,10 @@ fn read_requests(section: Section, family: FamilyId, teachers: Names) -> List<Re
     }
 
     child = child_named_by(field) else continue
+    if child.has(',') {
+      fail field.mistake("a child's name can't have a comma in it: write one line for each child")
+    }
+
     names = field.items()
     spec earlier = requests
     for at, name in names {

@@ -1,21 +1,7 @@
 # Notes
 
 ## Open questions
-- **How far apart are households that attend separately?** The spec says "never at overlapping
-  times", which would let one household sit in a gap of the other's visit, or meet it at the door.
-  The safer reading is used: their whole visits are kept apart, by 5 minutes unless the file says
-  otherwise. This can leave more requests unmet.
-- **Is one more meeting worth a long wait?** The spec doesn't say. Booking a request always comes
-  first, so only a family's own free times limit its stay. In an overbooked school, that can mean three
-  and a half hours for 55 minutes of meetings. The alternative is a limit on the wait.
-- **Should sheets that have gone home survive an edit?** Each run starts afresh, so one late family
-  can move nine in ten of the others. The alternative is to keep the earlier bookings.
-- **Should the file list its rooms and languages?** Any spelling is accepted now. `Gym` and `The gym`
-  are two rooms, and one that no `walk` names gets the usual walk with no warning.
-- **Can a teacher or an interpreter also be a parent?** The file has no way to say so, and a family
-  with the same name is taken to be someone else. The office has to give them separate free times.
-- **May a door list show when a separated household is coming?** It names every family, since the
-  teacher has to know who is next. An office with a safety concern shouldn't post that list.
+None.
 
 ## Rules that must always hold
 1. No family, teacher or interpreter is ever expected in two meetings at once.
@@ -31,7 +17,7 @@
 
 ## Other rules
 - A family's wait is all the time between its first and last meetings that isn't spent in one,
-  including walking and any break in its own free times.
+  including walking and any break in its own free times. It has no limit.
 - The order of the file gives no priority. Once a family has one meeting, nothing evens out the rest,
   so one may get three and another one.
 - A family keeps one interpreter where that's easy, but may change for a meeting or a shorter wait.

@@ -66,13 +66,44 @@ fn only_meetings(meetings: [Appointment]) -> List<Appointment> {
   meetings.filter(only => meetings.all(other => other.family != only.family or other == only))
 }
 
-// The most that a family can do is to keep just one of its meetings.
-fn keeping_only(meetings: [Appointment], kept: Appointment) -> List<Appointment> {
-  proved require is_part(meetings, meetings) and meetings.has(kept)
-  claim is_part(result, meetings) and rules.gives_way(meetings, kept.family, result)
-  claim every meeting in result { meeting.family != kept.family or meeting == kept }
+// The most that a family can do for the request is to keep just one of its meetings.
+fn fits_beside(
+  evening: Evening,
+  meetings: [Appointment],
+  kept: Appointment,
+  id: RequestId,
+) -> Bool {
+  proved require rules.is_valid(evening, meetings)
+  proved require every other in meetings { other.request != id }
+  claim if result and meetings.has(kept) {
+    any fewer: List<Appointment>, extra: Appointment {
+      extra.request == id
+        and rules.gives_way(meetings, kept.family, fewer)
+        and rules.is_valid(evening, fewer + [extra])
+    }
+  }
 
-  meetings.filter(meeting => meeting.family != kept.family or meeting == kept)
+  claim result or every fewer: List<Appointment>, extra: Appointment {
+    if extra.request == id
+        and fewer.has(kept)
+        and (every meeting in meetings { meeting.family == kept.family or fewer.has(meeting) }) {
+      not rules.is_valid(evening, fewer + [extra])
+    }
+  }
+
+  fewest = meetings.filter(meeting => meeting.family != kept.family or meeting == kept)
+  proof filtering_keeps_the_rules(evening, meetings, fewest)
+  prove every fewer: List<Appointment>, extra: Appointment {
+    if rules.is_valid(evening, fewer + [extra])
+        and (every meeting in fewest { fewer.has(meeting) }) {
+      rules.is_valid(evening, fewest + [extra])
+    }
+  } by {
+    fits_among_fewer(evening, fewer, fewest, extra)
+  }
+
+  prove if meetings.has(kept) { rules.gives_way(meetings, kept.family, fewest) }
+  gaps.has_gap(evening, fewest, id)
 }
 
 // Whether the meeting could stand in the request's way.
@@ -93,6 +124,7 @@ fn could_make_room(evening: Evening, meetings: [Appointment], id: RequestId) -> 
   }
 
   rivals = meetings.filter(meeting => is_rival(evening, evening.requests[id], meeting))
+  proof filtering_keeps_the_rules(evening, meetings, rivals)
   for at, kept in meetings {
     invariant every done in meetings[..at] {
       every fewer: List<Appointment>, extra: Appointment {
@@ -112,15 +144,9 @@ fn could_make_room(evening: Evening, meetings: [Appointment], id: RequestId) -> 
       continue
     }
 
-    fewest = keeping_only(meetings, kept)
-    proof filtering_keeps_the_rules(evening, meetings, fewest)
-    if gaps.has_gap(evening, fewest, id) { return true }
-    prove every fewer: List<Appointment>, extra: Appointment {
-      if extra.request == id and fewer.has(kept) {
-        not lets_in(evening, meetings, kept.family, fewer, extra)
-      }
-    } by {
-      fits_among_fewer(evening, fewer, fewest, extra)
+    // The rivals are far fewer, so it's much quicker to be refused by them.
+    if fits_beside(evening, rivals, kept, id) and fits_beside(evening, meetings, kept, id) {
+      return true
     }
   }
 

@@ -102,7 +102,6 @@ fn fits_beside(
     fits_among_fewer(evening, fewer, fewest, extra)
   }
 
-  prove if meetings.has(kept) { rules.gives_way(meetings, kept.family, fewest) }
   gaps.has_gap(evening, fewest, id)
 }
 

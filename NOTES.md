@@ -1,7 +1,10 @@
 # Notes
 
 ## Open questions
-None.
+- Are two lines with the same family, child and teacher a mistake in the list even if that request
+  has been withdrawn? For now they are, since the list contradicts itself either way.
+- With `--changed`, does a teacher who also interprets get both sheets if a row names them in just
+  one job? For now they do, since one person owns both. A family never counts as a member of staff.
 
 ## Rules that must always hold
 1. No family, teacher or interpreter is ever expected in two meetings at once.
@@ -13,7 +16,12 @@ None.
 7. No request is sent to another day while the timetable has a gap that would fit it.
 8. No family is left without a meeting if one other family could make room for it by giving up some
    of its own meetings while keeping at least one, with no meeting moved. This holds with any
-   `--rounds`, even 0.
+   `--rounds`, even 0. A meeting that's kept by `--keep` is never given up, but it counts as the one
+   that its family retains.
+9. A listed meeting that's still requested changes only if it can't be held as listed beside the
+   kept ones. An unedited file with its own list gives the same schedule.
+10. Every meeting that's added, altered or lost appears in Changes.
+11. All of these hold whatever the list says.
 
 ## Other rules
 - A family's wait is all the time between its first and last meetings that isn't spent in one,
@@ -36,7 +44,7 @@ None.
   later than the opening, and earlier than both its end and the evening's. That refuses `5:30-18:30`
   in an evening of 17:00-19:00, and also `00:00-24:00` if the hours run across noon.
 - Two families, teachers or interpreters can't share a name. The name of a family, child, teacher,
-  room or language can't have a comma.
+  interpreter, room or language can't have a comma.
 - An interpreter with a teacher's name is that teacher. The two jobs need separate free times, with
   the longest walk from the teacher's room between them, or the file is refused.
 - Case is ignored by Unicode's general rules, so the Turkish `Sınıf` and `SINIF` are different names.
@@ -45,4 +53,11 @@ None.
   a kind at a time, so it may not be the earliest in the file.
 - A slip never names another household or gives the reason for an unmet request. The office's list
   has the reasons.
-- Everyone gets a sheet, even with no meetings, in the order of the file.
+- Everyone gets a sheet, even with no meetings, in the order of the file, unless `--changed` leaves
+  it out.
+- A listed time outside the evening's hours, or a room or interpreter that the file doesn't have,
+  isn't a mistake in the list. That meeting just can't be kept as listed.
+- A request that's listed as `unmet` has no priority over a new one.
+- In Changes, Was has the list's spelling of the room and the interpreter. A withdrawn line has a row
+  even if it was unmet.
+- Both inputs are read before either is checked, and the evening's file is checked first.

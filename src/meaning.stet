@@ -138,6 +138,7 @@ pub spec fn gives_interpreter(
   interpreter: Interpreter,
 ) -> Bool {
   interpreter.name == section.heading.value
+    and not interpreter.name.has(',')
     and gives_free_times(section, hours, interpreter.free)
     and line(section, "speaks") is some(speaks)
     and speaks.items() returns items

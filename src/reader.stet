@@ -195,7 +195,7 @@ fn read_interpreter(section: Section, hours: Span, edit languages: Names) -> Int
   }
 
   Interpreter {
-    name: section.heading.value,
+    name: read_name(section.heading),
     languages: language_ids(spoken, edit languages),
     free: read_free(section, hours),
   }

@@ -97,6 +97,8 @@ test "mistakes in the settings, rooms and staff" {
     == "6: expected a number of minutes, up to 1440"
   expect mistake_in("teacher: MR BELL\nroom: A1") == `10: teacher "MR BELL" is already on line 6`
   expect mistake_in("teacher: Cole, J\nroom: A1") == "6: this name can't have a comma in it"
+  expect mistake_in("interpreter: Amal, Rosa\nspeaks: Urdu")
+    == "6: this name can't have a comma in it"
   expect mistake_in("teacher: Cole") == `6: this teacher needs a line for "room"`
   expect mistake_in("walk: 2\nfrom: A1\nto: A9") == `8: there's no teacher's room called "A9"`
   expect mistake_in("walk: 2\nfrom: A1\nto: A2\nwalk: 4\nfrom: A2\nto: A1")

@@ -1,6 +1,7 @@
 import cli
 import io
 import system
+import ./bookings
 import ./planner
 import ./reader
 import ./schedule { Schedule }
@@ -9,14 +10,14 @@ import ./sheets
 // Books a parent evening's meetings, and prints its sheets.
 data Options {
   file: cli.FileOrDash,                   // the evening's details, or - for standard input
-  only: Part?,                            // print just one kind of sheet
+  only: Part?,                            // print just one kind of sheet, or the list to save
   pages: Bool,                            // start each sheet on a new page
   rounds: Size = planner.default_rounds,  // how long to look for improvements
 }
 
 Options is cli.Cli { file as "FILE", only as "--only" }
 
-type Part = summary | unmet | slips | doors | interpreters
+type Part = summary | unmet | slips | doors | interpreters | bookings
 
 const mistake_in_file: u8 = 1
 const unreadable_file: u8 = 2
@@ -29,6 +30,7 @@ fn sheets_of(schedule: Schedule, part: Part) -> List<Text> {
     :slips => sheets.family_slips(schedule)
     :doors => sheets.door_lists(schedule)
     :interpreters => sheets.interpreter_schedules(schedule)
+    :bookings => [bookings.list_text(schedule)]
   }
 }
 
@@ -36,7 +38,7 @@ fn printout(schedule: Schedule, options: Options) -> Text {
   form_feed = "\u{C}"
 
   Part.all
-    .filter(part => options.only is none or options.only == part)
+    .filter(part => options.only == part or (options.only is none and part != :bookings))
     .flat_map(part => sheets_of(schedule, part))
     .join(if options.pages { form_feed } else { "\n" })
 }

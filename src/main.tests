@@ -219,3 +219,33 @@ test "two children on one line are refused" with scenarios {
     "line 8: a child's name can't have a comma in it: write one line for each child",
   )
 }
+
+test "the list of bookings has a line for each request, in the file's order" with scenarios {
+  people = """
+    free: 17:00-17:20
+    teacher: Mr Bell
+      room: A2
+      free: 17:20-17:30
+    interpreter: Amal
+      speaks: Arabic
+    family: Jo
+      free: 17:10-17:20
+      Ana sees: Mr Bell
+      Ana sees: Ms Okafor
+    family: Haddad
+      free: 17:00-17:10
+      language: Arabic
+      Nour sees: Ms Okafor
+    """
+  list = """
+    bookings: Spring
+    unmet, Jo, Ana, Mr Bell
+    17:10-17:20, Jo, Ana, Ms Okafor, A1
+    17:00-17:10, Haddad, Nour, Ms Okafor, A1, Amal
+
+    """
+  with_tool(() => {
+    expect run_command("- --only bookings", input: with_okafor("17:00-17:30") + people)
+      == CommandResult { stdout: list }
+  })
+}

@@ -2,14 +2,27 @@
 
 import ./clock { Span }
 import ./evening { Appointment, Evening, RequestId }
+import ./outline { Mistake }
 import ./schedule { Schedule }
+import ./spelling
 
 // The list goes by names, since the evening's file may have been edited by the time it's read.
 pub data Names { family: Text, child: Text, teacher: Text }
 pub data Meeting { time: Span, room: Text, interpreter: Text? }
 
-// A line has no meeting if its request is unmet.
-pub data Line { names: Names, meeting: Meeting? }
+pub data Line {
+  names: Names,
+  request: RequestId?,  // The request with those names, or none if it has been withdrawn.
+  meeting: Meeting?,    // This is none if the request is unmet.
+}
+
+fn Names.key(self) -> Names {
+  Names {
+    family: spelling.name_key(@family),
+    child: spelling.name_key(@child),
+    teacher: spelling.name_key(@teacher),
+  }
+}
 
 fn names_of(evening: Evening, id: RequestId) -> Names {
   request = evening.requests[id]
@@ -32,7 +45,7 @@ fn meeting_of(evening: Evening, booked: Appointment) -> Meeting {
 pub fn lines_of(schedule: Schedule) -> List<Line> {
   evening = schedule.evening
   var lines = List.filled_by(evening.requests.size, at => {
-    Line { names: names_of(evening, RequestId(at)), meeting: none }
+    Line { names: names_of(evening, RequestId(at)), request: RequestId(at), meeting: none }
   })
 
   for booked in schedule.appointments {
@@ -53,4 +66,65 @@ pub fn list_text(schedule: Schedule) -> Text {
   var text = "bookings: {schedule.evening.title}\n"
   for line in lines_of(schedule) { text += "{line.text()}\n" }
   text
+}
+
+fn check_heading(text: Str, number: Int, evening: Evening) {
+  (key, some(title)) = text.cut(':') else fail no_heading(number, evening)
+  if not key.trim().equals_no_case_ascii("bookings") or title.is_blank() {
+    fail no_heading(number, evening)
+  }
+
+  if not spelling.is_same_name(title.trim(), evening.title) {
+    message = "this list is for \"{title.trim()}\", but the evening is \"{evening.title}\""
+    fail Mistake { line: number, message }
+  }
+}
+
+fn no_heading(number: Int, evening: Evening) -> Mistake {
+  Mistake { line: number, message: "the list has to begin with \"bookings: {evening.title}\"" }
+}
+
+fn parse_line(text: Str) -> (Names, Meeting?)? {
+  items = text.split(',').map(item => item.trim())
+  [first, family, child, teacher, ..] = items else return none
+  if items.has("") { return none }
+
+  names = Names { family, child, teacher }
+  match items[4..] {
+    [] if first.equals_no_case_ascii("unmet") => (names, none)
+    [room] => (names, Meeting { time: try clock.parse_span(first), room, interpreter: none })
+    [room, interpreter] => (names, Meeting { time: try clock.parse_span(first), room, interpreter })
+    else => none
+  }
+}
+
+const line_forms = `"17:00-17:10, FAMILY, CHILD, TEACHER, ROOM" and any interpreter, `
+  + `or "unmet, FAMILY, CHILD, TEACHER"`
+
+// Reads a list that was saved for this evening, or says which line is wrong.
+pub fn read_list(file: [u8], evening: Evening) -> List<Line> {
+  var requests = Map<Names, RequestId>()
+  for id: RequestId, _ in evening.requests { requests[names_of(evening, id).key()] = id }
+
+  var lines = List<Line>(), line_numbers = Map<Names, Int>(), has_heading = false
+  outline.for_each_line(file, (text, number) => {
+    if not has_heading {
+      check_heading(text, number, evening)
+      has_heading = true
+      return
+    }
+
+    (names, meeting) = parse_line(text)
+      else fail Mistake { line: number, message: "expected {line_forms}" }
+    key = names.key()
+    if line_numbers.get(key) is some(earlier) {
+      fail Mistake { line: number, message: "this request is already on line {earlier}" }
+    }
+
+    line_numbers[key] = number
+    lines.push(Line { names, request: requests.get(key), meeting })
+  })
+
+  if not has_heading { fail no_heading(1, evening) }
+  lines
 }

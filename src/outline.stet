@@ -61,7 +61,7 @@ fn has_comment(text: Str) -> Bool {
 }
 
 // Returns none for a blank line or a comment.
-fn parse_line(typed: Str, line: Int) -> Field? {
+fn clean_line(typed: Str, line: Int) -> Text? {
   text = spelling.tidy(typed)
   if text.is_empty() or text.starts_with("#") { return none }
 
@@ -76,6 +76,10 @@ fn parse_line(typed: Str, line: Int) -> Field? {
     }
   }
 
+  text
+}
+
+fn parse_field(text: Str, line: Int) -> Field {
   (key, some(value)) = text.cut(':') else fail Mistake { line, message: "expected \"key: value\"" }
   if value.is_blank() {
     fail Mistake { line, message: "there's nothing after the colon" }
@@ -90,17 +94,21 @@ fn is_pasted_break(character: Char) -> Bool {
   character is '\u{B}' | '\u{C}' | '\u{85}' | '\u{2028}' | '\u{2029}'
 }
 
-fn parse_lines(file: [u8]) -> List<Field> {
+// Passes on each line that says something, tidied, and with its number.
+pub fn for_each_line(file: [u8], handle: fn(Str, Int) fails Mistake) {
   plain = file.replace("\r\n", "\n").replace("\r", "\n")
-  var fields = List<Field>()
   for index, bytes in plain.split('\n').list() {
     line = index + 1
     text = bytes.utf8() else fail Mistake { line, message: "the file has to be saved as UTF-8" }
     for typed in unicode.split_where(text, is_pasted_break) {
-      fields.push(parse_line(typed, line) else continue)
+      handle(clean_line(typed, line) else continue, line)
     }
   }
+}
 
+fn parse_lines(file: [u8]) -> List<Field> {
+  var fields = List<Field>()
+  for_each_line(file, (text, line) => fields.push(parse_field(text, line)))
   fields
 }
 

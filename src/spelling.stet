@@ -33,3 +33,5 @@ pub fn name_key(name: Str) -> Text {
 
   unicode.name_key(visible)
 }
+
+pub fn is_same_name(one: Str, other: Str) -> Bool { name_key(one) == name_key(other) }

@@ -25,7 +25,7 @@ pub fn is_as_requested(evening: Evening, meeting: Appointment) -> Bool {
     and evening.families[request.family].free.any(span => span.covers(meeting.time))
 }
 
-fn is_understood(evening: Evening, meeting: Appointment) -> Bool {
+pub fn is_understood(evening: Evening, meeting: Appointment) -> Bool {
   claim result == rules.is_understood(evening, meeting)
 
   language = evening.families[meeting.family].language else return meeting.interpreter is none
@@ -40,7 +40,7 @@ pub fn leave_time_to_walk(evening: Evening, a: Appointment, b: Appointment) -> B
     or b.time.end + evening.walk(b.room, a.room) <= a.time.start
 }
 
-fn clashes(evening: Evening, a: Appointment, b: Appointment) -> Bool {
+pub fn clashes(evening: Evening, a: Appointment, b: Appointment) -> Bool {
   claim result == not rules.can_both_happen(evening, a, b)
 
   if a.request == b.request { return true }

@@ -253,6 +253,17 @@ pub fn has_gap(evening: Evening, meetings: [Appointment], id: RequestId) -> Bool
   true
 }
 
+// Whether this very meeting could be added. It's much quicker than checking them all again.
+pub fn can_add(evening: Evening, meetings: [Appointment], extra: Appointment) -> Bool {
+  proved require rules.is_valid(evening, meetings)
+  claim result == rules.is_valid(evening, meetings + [extra])
+
+  check.is_as_requested(evening, extra)
+    and check.is_understood(evening, extra)
+    and not meetings.any(other => check.clashes(evening, extra, other))
+    and kept_apart(evening, meetings, extra.family, [extra]).has(extra)
+}
+
 // What it takes for one more meeting to keep a schedule valid.
 pub proof fn adding_one(evening: Evening, meetings: [Appointment], extra: Appointment) {
   require rules.is_valid(evening, meetings)

@@ -5,22 +5,23 @@ import ./evening { Appointment, Evening, FamilyId, Request, RequestId }
 import ./gaps
 import ./rules
 
-pub fn is_fair(evening: Evening, meetings: [Appointment]) -> Bool {
+pub fn is_fair(evening: Evening, meetings: [Appointment], kept: [Appointment]) -> Bool {
   proved require rules.is_valid(evening, meetings) and rules.is_full(evening, meetings)
-  claim result == rules.is_fair(evening, meetings)
+  claim result == rules.is_fair(evening, meetings, kept)
 
-  // A family's only meeting is never given up. That alone rules out most requests, and quickly.
-  fixed = only_meetings(meetings)
+  // A kept meeting, or a family's only one, is never given up. That alone rules out most requests,
+  // and quickly.
+  fixed = fixed_meetings(meetings, kept)
   proof filtering_keeps_the_rules(evening, meetings, fixed)
   for id: RequestId, request in evening.requests {
     invariant every giver: FamilyId, fewer: List<Appointment>, extra: Appointment {
-      if Int(extra.request) < Int(id) { not lets_in(evening, meetings, giver, fewer, extra) }
+      if Int(extra.request) < Int(id) { not lets_in(evening, meetings, kept, giver, fewer, extra) }
     }
 
     if meetings.any(meeting => meeting.family == request.family) { continue }
     if not gaps.has_gap(evening, fixed, id) {
       prove every giver: FamilyId, fewer: List<Appointment>, extra: Appointment {
-        if extra.request == id { not lets_in(evening, meetings, giver, fewer, extra) }
+        if extra.request == id { not lets_in(evening, meetings, kept, giver, fewer, extra) }
       } by {
         fits_among_fewer(evening, fewer, fixed, extra)
       }
@@ -28,7 +29,7 @@ pub fn is_fair(evening: Evening, meetings: [Appointment]) -> Bool {
       continue
     }
 
-    if could_make_room(evening, meetings, id) { return false }
+    if could_make_room(evening, meetings, kept, id) { return false }
   }
 
   true
@@ -38,11 +39,12 @@ pub fn is_fair(evening: Evening, meetings: [Appointment]) -> Bool {
 spec fn lets_in(
   evening: Evening,
   meetings: [Appointment],
+  kept: [Appointment],
   giver: FamilyId,
   fewer: [Appointment],
   extra: Appointment,
 ) -> Bool {
-  rules.gives_way(meetings, giver, fewer)
+  rules.gives_way(meetings, kept, giver, fewer)
     and not rules.is_coming(meetings, extra.family)
     and rules.is_valid(evening, fewer + [extra])
 }
@@ -54,44 +56,52 @@ spec fn is_part(part: [Appointment], meetings: [Appointment]) -> Bool {
   }
 }
 
-fn only_meetings(meetings: [Appointment]) -> List<Appointment> {
+fn fixed_meetings(meetings: [Appointment], kept: [Appointment]) -> List<Appointment> {
   proved require is_part(meetings, meetings)
   claim is_part(result, meetings)
   claim every giver: FamilyId, fewer: List<Appointment> {
-    if rules.gives_way(meetings, giver, fewer) {
+    if rules.gives_way(meetings, kept, giver, fewer) {
       every meeting in result { fewer.has(meeting) }
     }
   }
 
-  meetings.filter(only => meetings.all(other => other.family != only.family or other == only))
+  meetings.filter(
+    fixed => kept.has(fixed)
+      or meetings.all(other => other.family != fixed.family or other == fixed)
+  )
 }
 
-// The most that a family can do for the request is to keep just one of its meetings.
+// The most that a family can do for the request is to retain just one meeting, and any kept ones.
 fn fits_beside(
   evening: Evening,
   meetings: [Appointment],
-  kept: Appointment,
+  kept: [Appointment],
+  retained: Appointment,
   id: RequestId,
 ) -> Bool {
   proved require rules.is_valid(evening, meetings)
   proved require every other in meetings { other.request != id }
-  claim if result and meetings.has(kept) {
+  claim if result and meetings.has(retained) {
     any fewer: List<Appointment>, extra: Appointment {
       extra.request == id
-        and rules.gives_way(meetings, kept.family, fewer)
+        and rules.gives_way(meetings, kept, retained.family, fewer)
         and rules.is_valid(evening, fewer + [extra])
     }
   }
 
   claim result or every fewer: List<Appointment>, extra: Appointment {
     if extra.request == id
-        and fewer.has(kept)
-        and (every meeting in meetings { meeting.family == kept.family or fewer.has(meeting) }) {
+        and fewer.has(retained)
+        and (every meeting in meetings {
+          (meeting.family == retained.family and not kept.has(meeting)) or fewer.has(meeting)
+        }) {
       not rules.is_valid(evening, fewer + [extra])
     }
   }
 
-  fewest = meetings.filter(meeting => meeting.family != kept.family or meeting == kept)
+  fewest = meetings.filter(
+    meeting => meeting.family != retained.family or meeting == retained or kept.has(meeting)
+  )
   proof filtering_keeps_the_rules(evening, meetings, fewest)
   prove every fewer: List<Appointment>, extra: Appointment {
     if rules.is_valid(evening, fewer + [extra])
@@ -114,37 +124,45 @@ fn is_rival(evening: Evening, request: Request, meeting: Appointment) -> Bool {
     or evening.separate.has((meeting.family, request.family))
 }
 
-fn could_make_room(evening: Evening, meetings: [Appointment], id: RequestId) -> Bool {
+fn could_make_room(
+  evening: Evening,
+  meetings: [Appointment],
+  kept: [Appointment],
+  id: RequestId,
+) -> Bool {
   proved require rules.is_valid(evening, meetings) and rules.is_full(evening, meetings)
   proved require evening.requests.get(Int(id)) is some(request)
     and not rules.is_coming(meetings, request.family)
   claim result == any giver: FamilyId, fewer: List<Appointment>, extra: Appointment {
-    extra.request == id and lets_in(evening, meetings, giver, fewer, extra)
+    extra.request == id and lets_in(evening, meetings, kept, giver, fewer, extra)
   }
 
   rivals = meetings.filter(meeting => is_rival(evening, evening.requests[id], meeting))
   proof filtering_keeps_the_rules(evening, meetings, rivals)
-  for at, kept in meetings {
+  for at, retained in meetings {
     invariant every done in meetings[..at] {
       every fewer: List<Appointment>, extra: Appointment {
         if extra.request == id and fewer.has(done) {
-          not lets_in(evening, meetings, done.family, fewer, extra)
+          not lets_in(evening, meetings, kept, done.family, fewer, extra)
         }
       }
     }
 
-    if not rivals.any(rival => rival.family == kept.family) {
+    if not rivals.any(rival => rival.family == retained.family) {
       prove every fewer: List<Appointment>, extra: Appointment {
-        if extra.request == id { not lets_in(evening, meetings, kept.family, fewer, extra) }
+        if extra.request == id {
+          not lets_in(evening, meetings, kept, retained.family, fewer, extra)
+        }
       } by {
-        only_a_rival_can_help(evening, meetings, kept.family, fewer, extra)
+        only_a_rival_can_help(evening, meetings, kept, retained.family, fewer, extra)
       }
 
       continue
     }
 
     // The rivals are far fewer, so it's much quicker to be refused by them.
-    if fits_beside(evening, rivals, kept, id) and fits_beside(evening, meetings, kept, id) {
+    if fits_beside(evening, rivals, kept, retained, id)
+        and fits_beside(evening, meetings, kept, retained, id) {
       return true
     }
   }
@@ -176,19 +194,20 @@ proof fn fits_among_fewer(
 proof fn only_a_rival_can_help(
   evening: Evening,
   meetings: [Appointment],
+  kept: [Appointment],
   giver: FamilyId,
   fewer: [Appointment],
   extra: Appointment,
 ) {
   require rules.is_valid(evening, meetings) and rules.is_full(evening, meetings)
 
-  claim if lets_in(evening, meetings, giver, fewer, extra) {
+  claim if lets_in(evening, meetings, kept, giver, fewer, extra) {
     evening.requests.get(Int(extra.request)) is some(request) and any meeting in meetings {
       meeting.family == giver and is_rival(evening, request, meeting)
     }
   }
 
-  if lets_in(evening, meetings, giver, fewer, extra) {
+  if lets_in(evening, meetings, kept, giver, fewer, extra) {
     prove rules.is_valid(evening, fewer)
     gaps.adding_one(evening, fewer, extra)
     gaps.adding_one(evening, meetings, extra)

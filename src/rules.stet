@@ -112,21 +112,33 @@ pub spec fn is_full(evening: Evening, meetings: [Appointment]) -> Bool {
   every extra: Appointment { not is_valid(evening, meetings + [extra]) }
 }
 
+pub spec fn has_all(meetings: [Appointment], kept: [Appointment]) -> Bool {
+  every meeting in kept { meetings.has(meeting) }
+}
+
 pub spec fn is_coming(meetings: [Appointment], family: FamilyId) -> Bool {
   any meeting in meetings { meeting.family == family }
 }
 
-// `fewer` is what's left once the giver has given up some of its meetings, and kept at least one.
-pub spec fn gives_way(meetings: [Appointment], giver: FamilyId, fewer: [Appointment]) -> Bool {
+// `fewer` is what's left once the giver has given up some of its meetings that aren't in `kept`,
+// and retained at least one of either kind.
+pub spec fn gives_way(
+  meetings: [Appointment],
+  kept: [Appointment],
+  giver: FamilyId,
+  fewer: [Appointment],
+) -> Bool {
   is_coming(fewer, giver)
     and (every meeting in fewer { meetings.has(meeting) })
-    and every meeting in meetings { meeting.family == giver or fewer.has(meeting) }
+    and every meeting in meetings {
+      (meeting.family == giver and not kept.has(meeting)) or fewer.has(meeting)
+    }
 }
 
 // A family that has no meeting couldn't get one even if one other family gave way.
-pub spec fn is_fair(evening: Evening, meetings: [Appointment]) -> Bool {
+pub spec fn is_fair(evening: Evening, meetings: [Appointment], kept: [Appointment]) -> Bool {
   every giver: FamilyId, fewer: List<Appointment>, extra: Appointment {
-    if gives_way(meetings, giver, fewer) and not is_coming(meetings, extra.family) {
+    if gives_way(meetings, kept, giver, fewer) and not is_coming(meetings, extra.family) {
       not is_valid(evening, fewer + [extra])
     }
   }

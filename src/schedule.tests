@@ -44,3 +44,17 @@ test "a schedule is refused if one family could give way to another that has not
   expect Schedule.approve(evening, [ana, leo]) is none
   expect Schedule.approve(evening, [ana, bo]) is not none
 }
+
+test "a kept meeting has to be there and never gives way, but counts as the one that's retained" {
+  evening = samples.small_evening(
+    "family: F\nAna sees: A\nLeo sees: A\nfamily: G\nBo sees: A",
+    free: [("A", "17:00-17:20")],
+  )
+  ana = evening.appointment(RequestId(0), five, none)
+  leo = evening.appointment(RequestId(1), five + 10, none)
+  bo = evening.appointment(RequestId(2), five + 10, none)
+  expect Schedule.approve(evening, [ana, leo], kept: [ana, leo]) is not none
+  expect Schedule.approve(evening, [ana, leo], kept: [each(ana, leo)]) is none
+  expect Schedule.approve(evening, [ana, bo], kept: [ana]) is not none
+  expect Schedule.approve(evening, [ana, bo], kept: [leo]) is none
+}

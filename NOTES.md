@@ -60,4 +60,4 @@
 - A request that's listed as `unmet` has no priority over a new one.
 - In Changes, Was has the list's spelling of the room and the interpreter. A withdrawn line has a row
   even if it was unmet.
-- Both inputs are read before either is checked, and the evening's file is checked first.
+- The list is only opened once the evening's file has been accepted.

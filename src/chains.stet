@@ -133,9 +133,7 @@ fn Chain.shift_visits(edit self, edit board: Timetable, link: Link, edit rng: Rn
 
 fn Chain.undo(self, edit board: Timetable) {
   for family, _ in @originals { board.cancel_visit(family) }
-  for _, visit in @originals {
-    for meeting in visit { board.book(meeting) }
-  }
+  for _, visit in @originals { board.book_unless_kept(visit) }
 }
 
 // A chain that's no worse is kept too, since moving visits about opens up other chains. Only an
@@ -200,13 +198,15 @@ fn pick_request(board: Timetable, family: FamilyId, edit rng: Rng) -> RequestId?
 // Returns none if the request that's picked has no other time to ask for.
 fn pick_link(board: Timetable, family: FamilyId, edit rng: Rng) -> Link? {
   request = try pick_request(board, family, edit rng)
+  if board.is_kept(request) { return none }
   wanted = try wanted_time(board, request, edit rng)
   var rivals = board.teachers[board.evening.requests[request].teacher] + board.families[family]
   if rng.choice(board.speakers_for(family)) is some(interpreter) {
     rivals.extend(board.interpreters[interpreter])
   }
 
-  obstacles = rivals.filter(meeting => meeting.time.overlaps(wanted))
+  obstacles =
+    rivals.filter(meeting => meeting.time.overlaps(wanted) and not board.is_kept(meeting.request))
   Link { family, request, wanted, obstacles }
 }
 
@@ -233,9 +233,12 @@ fn try_chain(edit board: Timetable, first: FamilyId, longest: Int, edit rng: Rng
   chain.undo(edit board)
 }
 
-// Every family starts a chain in each round, and the tenth who wait longest start several more.
+// Every family with something to decide starts a chain in each round, and the tenth of them who
+// wait longest start several more.
 fn run_round(edit board: Timetable, edit rng: Rng) {
-  everyone = List.filled_by(board.evening.families.size, at => FamilyId(at))
+  everyone = List
+    .filled_by(board.evening.families.size, at => FamilyId(at))
+    .filter(family => not board.is_all_kept(family))
   by_wait = everyone.sorted_by(family => -timetable.wait(board.families[family]))
   worst_off = by_wait.first_items(by_wait.size.ceil_div(10))
   longest = longest_wait(board)
@@ -273,10 +276,13 @@ fn tighten(edit board: Timetable, family: FamilyId) -> Bool {
     trial.cancel_visit(family)
     visits.book_visit(edit trial, family, first.time.start)
   })
-    or visit.any(meeting => try_alone(edit board, family, (edit trial) => {
-      trial.cancel(meeting)
-      visits.fit_in(edit trial, meeting.request, meeting.time.start)
-    }))
+    or visit.any(
+      meeting => not board.is_kept(meeting.request)
+        and try_alone(edit board, family, (edit trial) => {
+          trial.cancel(meeting)
+          visits.fit_in(edit trial, meeting.request, meeting.time.start)
+        })
+    )
 }
 
 // Room that has been saved until now won't be used, so it goes to shortening waits. This ends,

@@ -1,7 +1,8 @@
 import cli
 import io
 import system
-import ./bookings
+import ./bookings { Line }
+import ./outline { Mistake }
 import ./planner
 import ./reader
 import ./schedule { Schedule }
@@ -10,12 +11,13 @@ import ./sheets
 // Books a parent evening's meetings, and prints its sheets.
 data Options {
   file: cli.FileOrDash,                   // the evening's details, or - for standard input
+  keep: cli.FileOrDash?,                  // a saved list of bookings, whose meetings are kept
   only: Part?,                            // print just one kind of sheet, or the list to save
   pages: Bool,                            // start each sheet on a new page
   rounds: Size = planner.default_rounds,  // how long to look for improvements
 }
 
-Options is cli.Cli { file as "FILE", only as "--only" }
+Options is cli.Cli { file as "FILE", keep as "--keep LIST", only as "--only" }
 
 type Part = summary | unmet | slips | doors | interpreters | bookings
 
@@ -43,23 +45,43 @@ fn printout(schedule: Schedule, options: Options) -> Text {
     .join(if options.pages { form_feed } else { "\n" })
 }
 
+fn usage_problem(options: Options) -> LogLine? {
+  if options.keep is some(list) and list.file() is none and options.file.file() is none {
+    return "FILE and --keep can't both be standard input"
+  }
+
+  none
+}
+
 fn read_file(file: cli.FileOrDash) -> List<u8> {
   var input = io.reader_or_stdin(file.path())
   input.read_all()
 }
 
+fn report_unreadable(file: cli.FileOrDash, error: io.Error) -> u8 {
+  io.report(unreadable_file, "{file}: {error.reason}")
+}
+
+fn report_mistake(file: cli.FileOrDash, mistake: Mistake) -> u8 {
+  message = system.unquoted_line(mistake.message)
+  io.report(mistake_in_file, "{file}: line {mistake.line}: {message}")
+}
+
 fn main() -> u8 {
   options = cli.read<Options>("parent-evening") catch e { return cli.report(e) }
-  file = read_file(options.file) catch e {
-    return io.report(unreadable_file, "{options.file}: {e.reason}")
+  if usage_problem(options) is some(problem) {
+    return cli.report(cli.invalid("parent-evening", problem))
   }
 
-  evening = reader.read_evening(file) catch e {
-    message = system.unquoted_line(e.message)
-    return io.report(mistake_in_file, "{options.file}: line {e.line}: {message}")
+  file = read_file(options.file) catch e { return report_unreadable(options.file, e) }
+  evening = reader.read_evening(file) catch e { return report_mistake(options.file, e) }
+  var sent = List<Line>()
+  if options.keep is some(name) {
+    list = read_file(name) catch e { return report_unreadable(name, e) }
+    sent = bookings.read_list(list, evening) catch e { return report_mistake(name, e) }
   }
 
-  text = printout(planner.plan(evening, options.rounds), options)
+  text = printout(planner.plan(evening, options.rounds, sent), options)
   io.write_stdout(text) catch e {
     return io.report(lost_output, "the output is incomplete: {e}")
   }

@@ -1,5 +1,5 @@
 // These tests run the real main on a simulated machine.
-import server/scenarios { CommandResult, run_command }
+import server/scenarios { CommandResult, run_command, write_file }
 
 const one_family = """
   evening: Spring
@@ -247,5 +247,74 @@ test "the list of bookings has a line for each request, in the file's order" wit
   with_tool(() => {
     expect run_command("- --only bookings", input: with_okafor("17:00-17:30") + people)
       == CommandResult { stdout: list }
+  })
+}
+
+// Runs the command on an evening, with these lines as the list that's kept.
+fn run_keeping(lines: [Str], options: Str, evening: Str) -> CommandResult {
+  write_file("sent.txt", lines.join("\n"))
+  run_command("- --keep sent.txt {options}", input: evening)
+}
+
+test "a meeting between a separate household's kept ones is booked afresh" with scenarios {
+  people = """
+    teacher: Mr Bell
+      room: A2
+    teacher: Mrs Ito
+      room: A3
+    family: Sam
+      apart from: Jo
+      Ana sees: Mr Bell
+    family: Jo
+      Ana sees: Ms Okafor
+      Ana sees: Mrs Ito
+    """
+  sent = [
+    "bookings: Spring",
+    "17:00-17:10, Jo, Ana, Ms Okafor, A1",
+    "17:20-17:30, Jo, Ana, Mrs Ito, A3",
+    "17:10-17:20, Sam, Ana, Mr Bell, A2",
+  ]
+  list = """
+    bookings: Spring
+    17:35-17:45, Sam, Ana, Mr Bell, A2
+    17:00-17:10, Jo, Ana, Ms Okafor, A1
+    17:20-17:30, Jo, Ana, Mrs Ito, A3
+
+    """
+  options = "--only bookings{each("", " --rounds 0")}"
+  with_tool(() => {
+    expect run_keeping(sent, options, with_okafor("17:00-17:45") + people)
+      == CommandResult { stdout: list }
+  })
+}
+
+test "a mistake in the list names it and its line, and prints no sheets" with scenarios {
+  evening = with_okafor("17:00-19:00") + "family: Jo\nAna sees: Ms Okafor"
+  twice = ["bookings: Spring", "17:00-17:10, Jo, Ana, Ms Okafor, A1", "unmet, jo, Ana, Ms Okafor"]
+  with_tool(() => {
+    expect run_keeping([], "", evening) == CommandResult {
+      exit_code: 1,
+      stderr: "sent.txt: line 1: the list has to begin with \"bookings: Spring\"\n",
+    }
+
+    expect run_keeping(twice, "", evening) == CommandResult {
+      exit_code: 1,
+      stderr: "sent.txt: line 3: this request is already on line 2\n",
+    }
+  })
+}
+
+fn expect_wrong_usage(command: Str, message: Str) {
+  result = run_command(command, input: one_family)
+  expect (result.exit_code, result.stdout) == (2, "") and result.stderr.contains(message)
+}
+
+test "the list has to be readable, and only one input can be standard input" with scenarios {
+  list = "bookings: Spring\n17:00-17:10, Diaz, Ana, Bell, A1\n"
+  with_tool(() => {
+    expect run_command("in --keep - --only bookings", input: list) == CommandResult { stdout: list }
+    expect_wrong_usage("in --keep absent", "absent: no such file or folder")
+    expect_wrong_usage("- --keep -", "can't both be standard input")
   })
 }

@@ -1,7 +1,9 @@
 // From an evening to its schedule.
 
+import ./bookings { Line }
 import ./chains
 import ./evening { Appointment, Evening, FamilyId }
+import ./keeping
 import ./meaning
 import ./outline { Section }
 import ./rules
@@ -12,14 +14,17 @@ import ./visits
 
 pub const default_rounds = 300
 
-pub fn plan(evening: Evening, rounds: Size = default_rounds) -> Schedule {
+// `sent` is the list of bookings that the office has handed out slips for.
+pub fn plan(evening: Evening, rounds: Size = default_rounds, sent: [Line] = []) -> Schedule {
   claim result.evening == evening
 
+  kept = keeping.choose(evening, sent)
   var board = Timetable.new(evening)
+  for meeting in kept { board.keep(meeting) }
   visits.book_everyone(edit board)
   _ = sharing.share_out(edit board)
   chains.improve(edit board, rounds)
-  Schedule.approve(evening, board.appointments())
+  Schedule.approve(evening, board.appointments(), kept)
     else panic("the search books only in openings, leaves none unused, and ends by sharing out")
 }
 

@@ -131,3 +131,50 @@ test "the usual number of rounds leaves no such move either" {
     expect (seed, shortcuts(plan(samples.random_evening(seed)))) == (seed, [])
   }
 }
+
+test "an unedited file with its own list gives the same schedule" (
+  seed: u32,
+  first_rounds: FewRounds,
+  rounds: FewRounds,
+) {
+  evening = samples.random_evening(seed)
+  first = plan(evening, first_rounds, samples.random_list(evening, seed))
+  again = plan(evening, rounds, bookings.read_list(bookings.list_text(first), evening))
+  expect (again.appointments, again.unmet) == (first.appointments, first.unmet)
+}
+
+test "whatever the list says, the search leaves the kept meetings and passes the check" (
+  seed: u32,
+  rounds: FewRounds,
+) {
+  evening = samples.random_evening(seed)
+  sent = samples.random_list(evening, seed)
+  schedule = plan(evening, rounds, sent)
+  expect keeping.choose(evening, sent).all(meeting => schedule.appointments.has(meeting))
+  if rounds > 0 {
+    expect shortcuts(schedule)
+      .all(moved => schedule.kept.any(kept => kept.request == moved.request))
+  }
+}
+
+test "a family's new meetings gather around its kept one" {
+  evening = samples.small_evening("family: F\nAna sees: A, B, C")
+  sent = bookings.read_list("bookings: Sample\n18:50-19:00, F, Ana, B, B", evening)
+  expect longest_wait(plan(evening, each(0, 20), sent).appointments) == 4
+}
+
+test "on tiny evenings, it does as well as trying every schedule around the kept meetings" {
+  set_time_limit(120s)
+  var compared = 0
+  for seed in 0..4000 {
+    evening = samples.random_evening(seed)
+    if evening.requests.size > 5 or evening.step < 5 { continue }
+    schedule = plan(evening, sent: samples.random_list(evening, seed))
+    if schedule.kept.is_empty() { continue }
+    found = shortfall(evening, schedule.appointments)
+    expect (seed, found) == (seed, least_shortfall(evening, schedule.kept, 0))
+    compared += 1
+  }
+
+  expect compared > 100
+}

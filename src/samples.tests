@@ -1,9 +1,11 @@
 // Small, crowded evenings for tests, and a slow way to find where a request would fit.
 
 import random { Rng }
+import ./bookings { Line }
 import ./check
 import ./clock
 import ./evening { Appointment, Evening, InterpreterId, RequestId }
+import ./planner
 import ./reader
 
 const languages = ["Arabic", "Polish", "Somali"]
@@ -52,6 +54,24 @@ pub fn random_file(seed: Int) -> Text {
 }
 
 pub fn random_evening(seed: Int) -> Evening { reader.read_evening(random_file(seed)) }
+
+// A list for the evening that has been edited at random: lines are dropped, moved and reordered.
+pub fn random_list(evening: Evening, seed: Int) -> List<Line> {
+  var rng = random.new(seed), lines = bookings.lines_of(planner.plan(evening, rounds: 0))
+  lines.retain(_ => rng.chance(0.7))
+  for edit line in lines {
+    edit meeting = line.meeting else continue
+    if rng.chance(0.2) { meeting.room = "R{rng.below(3)}" }
+    if rng.chance(0.2) { meeting.interpreter = "I{rng.below(3)}" }
+    if rng.chance(0.4) {
+      start = evening.step_at_or_before(evening.hours.start + rng.below(45))
+      meeting.time = clock.Span { start, end: start + meeting.time.minutes() }
+    }
+  }
+
+  rng.shuffle(edit lines)
+  lines
+}
 
 // Tries each start with each interpreter, and asks the proved check whether it could be added.
 pub fn possible_meetings(

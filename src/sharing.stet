@@ -17,33 +17,34 @@ fn possible_givers(board: Timetable, id: RequestId) -> List<FamilyId> {
   }
 
   rivals.extend(board.apart_from[request.family])
-  rivals.retain(rival => board.families[rival].size > 1)
+  rivals.retain(rival => board.families[rival].size > 1 and not board.is_all_kept(rival))
   rivals.sort_by(rival => (-board.families[rival].size, rival))
   rivals.dedup()
   rivals
 }
 
-// Where the request could go if the giver kept only these meetings. Leaves the board as it was.
+// Where the request could go if the giver retained only these meetings, and its kept ones. Leaves
+// the board as it was.
 fn places_beside(
   edit board: Timetable,
   id: RequestId,
   giver: FamilyId,
-  kept: [Appointment],
+  retained: [Appointment],
 ) -> List<Appointment> {
-  original = board.replace_visit(giver, kept)
+  original = board.replace_visit(giver, retained)
   openings = board.openings(id, board.stretches(board.evening.requests[id].family))
   _ = board.replace_visit(giver, original)
   visits.meetings_at_ends(board.evening, id, openings)
 }
 
-// Besides `kept`, the giver keeps whatever still fits, and moves what it can of the rest. Leaves
-// the board as it was.
-fn offer_of(edit board: Timetable, meeting: Appointment, kept: Appointment) -> Offer {
-  giver = kept.family
-  original = board.replace_visit(giver, [kept])
+// Besides `retained`, the giver holds on to whatever still fits, and moves what it can of the rest.
+// Leaves the board as it was.
+fn offer_of(edit board: Timetable, meeting: Appointment, retained: Appointment) -> Offer {
+  giver = retained.family
+  original = board.replace_visit(giver, [retained])
   board.book(meeting)
   for other in original {
-    if other != kept and board.has_room_for(other) { board.book(other) }
+    if other != retained and board.has_room_for(other) { board.book(other) }
   }
 
   visits.fill_gaps(edit board, giver)
@@ -58,9 +59,9 @@ fn best_offer(edit board: Timetable, family: FamilyId) -> Offer? {
   for id in board.unbooked(family) {
     for giver in possible_givers(board, id) {
       if places_beside(edit board, id, giver, []).is_empty() { continue }
-      for kept in copy board.families[giver] {
-        for meeting in places_beside(edit board, id, giver, [kept]) {
-          offer = offer_of(edit board, meeting, kept)
+      for retained in copy board.families[giver] {
+        for meeting in places_beside(edit board, id, giver, [retained]) {
+          offer = offer_of(edit board, meeting, retained)
           if offer.meetings_lost <= 1 { return offer }
           offers.push(offer)
         }

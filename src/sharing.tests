@@ -58,3 +58,15 @@ test "no family is left out that one other could make room for" (seed: u32) {
     }
   }
 }
+
+test "a family gives up only a meeting that isn't kept, even if it's left with just kept ones" {
+  evening = small_evening(three_children + "family: G\nBo sees: A\nfamily: H\nCy sees: A", free: [
+    ("A", "17:00-17:30"),
+  ])
+  var board = Timetable.new(evening)
+  board.keep(evening.appointment(RequestId(0), five, none))
+  board.book(evening.appointment(RequestId(1), five + 10, none))
+  board.keep(evening.appointment(RequestId(2), five + 20, none))
+  _ = share_out(edit board)
+  expect samples.visits_text(evening, board.appointments()) == ["17:00 A, 17:20 A", "17:10 A", ""]
+}

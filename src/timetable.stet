@@ -13,6 +13,7 @@ pub type Timetable {
   pub readonly requests_of: SideTable<FamilyId, List<RequestId>>,
   pub readonly apart_from: SideTable<FamilyId, List<FamilyId>>,
   demand: SideTable<TeacherId, Int>,  // How many requests each teacher has, booked or not.
+  kept: SideTable<RequestId, Bool>,   // Whether the request's meeting has to stay as it is.
   pub readonly families: SideTable<FamilyId, Diary>,
   pub readonly teachers: SideTable<TeacherId, Diary>,
   pub readonly interpreters: SideTable<InterpreterId, Diary>,
@@ -42,13 +43,14 @@ pub fn Timetable.new(evening: Evening) -> Timetable {
     requests_of,
     apart_from,
     demand,
+    kept: SideTable<RequestId, Bool>.filled(evening.requests, false),
     families: SideTable<FamilyId, Diary>.filled(evening.families, []),
     teachers: SideTable<TeacherId, Diary>.filled(evening.teachers, []),
     interpreters: SideTable<InterpreterId, Diary>.filled(evening.interpreters, []),
   }
 }
 
-fn write_in(edit diary: Diary, meeting: Appointment) {
+pub fn write_in(edit diary: Diary, meeting: Appointment) {
   diary.insert(diary.partition_point(other => other.time.start < meeting.time.start), meeting)
 }
 
@@ -63,21 +65,41 @@ pub fn Timetable.book(edit self, meeting: Appointment) {
   if meeting.interpreter is some(id) { write_in(edit @interpreters[id], meeting) }
 }
 
+// Books a meeting that can never be canceled.
+pub fn Timetable.keep(edit self, meeting: Appointment) {
+  @book(meeting)
+  @kept[meeting.request] = true
+}
+
+pub fn Timetable.is_kept(self, id: RequestId) -> Bool { @kept[id] }
+
 pub fn Timetable.cancel(edit self, meeting: Appointment) {
+  require not @is_kept(meeting.request)
+
   strike_out(edit @families[meeting.family], meeting)
   strike_out(edit @teachers[meeting.teacher], meeting)
   if meeting.interpreter is some(id) { strike_out(edit @interpreters[id], meeting) }
 }
 
+// The family's kept meetings stay.
 pub fn Timetable.cancel_visit(edit self, family: FamilyId) {
-  while @families[family].last() is some(meeting) { @cancel(meeting) }
+  while @families[family].last_where(other => not @is_kept(other.request)) is some(meeting) {
+    @cancel(meeting)
+  }
 }
 
-// Returns the visit that the family had.
+// Books the visit, apart from its kept meetings, which are there already.
+pub fn Timetable.book_unless_kept(edit self, visit: [Appointment]) {
+  for meeting in visit {
+    if not @is_kept(meeting.request) { @book(meeting) }
+  }
+}
+
+// The family's kept meetings stay, even if `visit` lacks them. Returns the visit that it had.
 pub fn Timetable.replace_visit(edit self, family: FamilyId, visit: [Appointment]) -> Diary {
   original = copy @families[family]
   @cancel_visit(family)
-  for meeting in visit { @book(meeting) }
+  @book_unless_kept(visit)
   original
 }
 
@@ -87,6 +109,11 @@ pub fn Timetable.appointments(self) -> List<Appointment> {
 
 pub fn Timetable.unbooked(self, family: FamilyId) -> List<RequestId> {
   @requests_of[family].filter(id => not @families[family].any(meeting => meeting.request == id))
+}
+
+// Whether there's nothing left to decide, since all of the family's requests have kept meetings.
+pub fn Timetable.is_all_kept(self, family: FamilyId) -> Bool {
+  @requests_of[family].all(id => @is_kept(id))
 }
 
 // The interpreters who speak the family's language, if it needs one.

@@ -7,7 +7,7 @@ import ./timetable { Diary, Opening, Timetable }
 // Trying more places to start a visit from gains less than spending that time on chains.
 const max_anchors = 12
 
-// A request, with the times that are open to it while the family has nothing else booked.
+// A request, with the times that are open to it while the family has only its kept meetings.
 type Wish { request: RequestId, room: RoomId, length: Length, openings: List<Opening> }
 
 // A wish that a growing visit doesn't have yet. To leave time for walking, it has to start by
@@ -79,7 +79,7 @@ fn rank(visit: [Appointment], aim: Time) -> (Int, Int, Int, Int) {
 }
 
 fn wishes_within(board: Timetable, family: FamilyId, stretch: Span) -> List<Wish> {
-  board.requests_of[family].map(request => {
+  board.unbooked(family).map(request => {
     teacher = board.evening.teachers[board.evening.requests[request].teacher]
     openings = board.thrifty(request, board.openings(request, [stretch]))
     Wish { request, room: teacher.room, length: teacher.meeting_length, openings }
@@ -118,15 +118,18 @@ fn anchors(evening: Evening, wishes: [Wish], aim: Time) -> List<Appointment> {
   all
 }
 
-// Books the best visit that it can find. Of equally good ones, it takes the nearest to `aim`.
+// Books the best visit that it can find, around any kept meetings. Of equally good ones, it takes
+// the nearest to `aim`.
 pub fn book_visit(edit board: Timetable, family: FamilyId, aim: Time) {
-  require board.families[family].is_empty()
+  require board.families[family].all(meeting => board.is_kept(meeting.request))
 
-  var best: Diary = [], best_rank = rank([], aim)
+  kept = copy board.families[family]
+  var best: Diary = [], best_rank = rank(kept, aim)
   for stretch in board.stretches(family) {
     wishes = wishes_within(board, family, stretch)
     for anchor in anchors(board.evening, wishes, aim) {
-      visit = grow(board.evening, wishes, anchor)
+      var visit = grow(board.evening, wishes, anchor)
+      for meeting in kept { timetable.write_in(edit visit, meeting) }
       visit_rank = rank(visit, aim)
       if visit_rank < best_rank {
         best = visit
@@ -135,7 +138,7 @@ pub fn book_visit(edit board: Timetable, family: FamilyId, aim: Time) {
     }
   }
 
-  for meeting in best { board.book(meeting) }
+  board.book_unless_kept(best)
   fill_gaps(edit board, family)
 }
 
@@ -171,5 +174,8 @@ pub fn book_everyone(edit board: Timetable) {
     queue.push((family.language is none, free_minutes / board.requests_of[id].size, id))
   }
 
-  for (_, _, family) in queue.sorted() { book_visit(edit board, family, board.evening.hours.start) }
+  for (_, _, family) in queue.sorted() {
+    stay = timetable.stay(board.families[family]) else board.evening.hours
+    book_visit(edit board, family, stay.start)
+  }
 }

@@ -2,6 +2,7 @@ import cli
 import io
 import system
 import ./bookings { Line }
+import ./changes { Change }
 import ./outline { Mistake }
 import ./planner
 import ./reader
@@ -19,16 +20,26 @@ data Options {
 
 Options is cli.Cli { file as "FILE", keep as "--keep LIST", only as "--only" }
 
-type Part = summary | unmet | slips | doors | interpreters | bookings
+type Part = summary | unmet | changes | slips | doors | interpreters | bookings
 
 const mistake_in_file: u8 = 1
 const unreadable_file: u8 = 2
 const lost_output: u8 = 3
 
-fn sheets_of(schedule: Schedule, part: Part) -> List<Text> {
+fn is_printed(part: Part, options: Options) -> Bool {
+  if options.only is some(only) { return part == only }
+  match part {
+    :summary | :unmet | :slips | :doors | :interpreters => true
+    :changes => options.keep is not none
+    :bookings => false
+  }
+}
+
+fn sheets_of(schedule: Schedule, changed: [Change], part: Part) -> List<Text> {
   match part {
     :summary => [sheets.summary(schedule)]
     :unmet => [sheets.unmet_list(schedule)]
+    :changes => [sheets.change_list(schedule.evening, changed)]
     :slips => sheets.family_slips(schedule)
     :doors => sheets.door_lists(schedule)
     :interpreters => sheets.interpreter_schedules(schedule)
@@ -36,17 +47,20 @@ fn sheets_of(schedule: Schedule, part: Part) -> List<Text> {
   }
 }
 
-fn printout(schedule: Schedule, options: Options) -> Text {
+fn printout(schedule: Schedule, sent: [Line], options: Options) -> Text {
   form_feed = "\u{C}"
+  changed = if options.keep is none { [] } else { changes.since(sent, schedule) }
 
   Part.all
-    .filter(part => options.only == part or (options.only is none and part != :bookings))
-    .flat_map(part => sheets_of(schedule, part))
+    .filter(part => is_printed(part, options))
+    .flat_map(part => sheets_of(schedule, changed, part))
     .join(if options.pages { form_feed } else { "\n" })
 }
 
 fn usage_problem(options: Options) -> LogLine? {
-  if options.keep is some(list) and list.file() is none and options.file.file() is none {
+  list = options.keep
+    else return if options.only == :changes { "--only changes needs --keep" } else { none }
+  if list.file() is none and options.file.file() is none {
     return "FILE and --keep can't both be standard input"
   }
 
@@ -81,7 +95,7 @@ fn main() -> u8 {
     sent = bookings.read_list(list, evening) catch e { return report_mistake(name, e) }
   }
 
-  text = printout(planner.plan(evening, options.rounds, sent), options)
+  text = printout(planner.plan(evening, options.rounds, sent), sent, options)
   io.write_stdout(text) catch e {
     return io.report(lost_output, "the output is incomplete: {e}")
   }

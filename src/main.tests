@@ -318,3 +318,121 @@ test "the list has to be readable, and only one input can be standard input" wit
     expect_wrong_usage("- --keep -", "can't both be standard input")
   })
 }
+
+test "Changes follows the unmet list, and needs a list to compare with" with scenarios {
+  sent = ["bookings: Spring", "17:00-17:10, Diaz, Ana, Bell, A1"]
+  no_changes = "Spring\nChanges\n=======\nNone.\n"
+  with_tool(() => {
+    expect run_keeping(sent, "", one_family)
+      == CommandResult { stdout: [summary, unmet, no_changes, slip, door_list].join("\n") }
+    expect_wrong_usage("in --only changes", "--only changes needs --keep")
+  })
+}
+
+fn expect_changes(sent: [Str], evening: Str, rows: [Str]) {
+  options = "--only changes{each("", " --rounds 0")}"
+  with_tool(() => {
+    expect run_keeping(sent, options, evening)
+      == CommandResult { stdout: "Spring\nChanges\n=======\n{rows.join("\n")}\n" }
+  })
+}
+
+test "kept meetings don't move for a wait or a newcomer, and their case is no change"
+    with scenarios {
+  people = """
+    free: 17:00-17:20
+    teacher: Mr Bell
+      room: A2
+    family: Lee
+      Min sees: Ms Okafor
+    family: Jo
+      Ana sees: Ms Okafor
+      Ana sees: Mr Bell
+      Leo sees: Ms Okafor
+    """
+  sent = [
+    "# sent on Monday",
+    "bookings: spring",
+    "",
+    "17:00-17:10, JO, leo, ms okafor, a1",
+    "  17:10-17:20,Jo,Ana,Ms Okafor,A1",
+    "18:47-18:57, Jo, Ana, Mr Bell, A2",
+  ]
+  expect_changes(sent, with_okafor("17:00-19:00") + people, [
+    "Family  Child  Teacher    Was  Now",
+    "Lee     Min    Ms Okafor  -    unmet",
+  ])
+}
+
+test "an interpreter who has left is replaced by the first who isn't promised" with scenarios {
+  people = """
+    teacher: Mr Bell
+      room: A2
+    interpreter: Rosa
+      speaks: Arabic
+    interpreter: Samir
+      speaks: Arabic
+    interpreter: Dina
+      speaks: Arabic
+    family: Haddad
+      language: Arabic
+      Nour sees: Ms Okafor
+    family: Saleh
+      language: Arabic
+      Omar sees: Mr Bell
+    """
+  sent = [
+    "bookings: Spring",
+    "17:30-17:40, Haddad, Nour, Ms Okafor, A1, Amal",
+    "17:30-17:40, Saleh, Omar, Mr Bell, A2, Rosa",
+  ]
+  expect_changes(sent, with_okafor("17:00-19:00") + people, [
+    "Family  Child  Teacher    Was                       Now",
+    "Haddad  Nour   Ms Okafor  17:30-17:40 A1 with Amal  17:30-17:40 A1 with Samir",
+  ])
+}
+
+test "when a teacher changes room, only a meeting that's now too far away moves" with scenarios {
+  people = """
+    walk: 8
+      from: Gym
+      to: A1
+    teacher: Mr Bell
+      room: Gym
+    family: Jo
+      Ana sees: Mr Bell
+      Ana sees: Ms Okafor
+    family: Kim
+      Bo sees: Mr Bell
+    """
+  sent = [
+    "bookings: Spring",
+    "17:00-17:10, Jo, Ana, Mr Bell, A2",
+    "17:13-17:23, Jo, Ana, Ms Okafor, A1",
+    "17:10-17:20, Kim, Bo, Mr Bell, A2",
+  ]
+  expect_changes(sent, with_okafor("17:00-17:41") + people, [
+    "Family  Child  Teacher  Was             Now",
+    "Jo      Ana    Mr Bell  17:00-17:10 A2  17:31-17:41 Gym",
+    "Kim     Bo     Mr Bell  17:10-17:20 A2  17:10-17:20 Gym",
+  ])
+}
+
+test "rows follow the file, and then withdrawn lines follow the list and its spelling"
+    with scenarios {
+  people = "family: Jo\nfree: 17:00-17:10\nAna sees: Ms Okafor\nfamily: Kim\nfree: none\nBo sees: Ms Okafor"
+  sent = [
+    "bookings: Spring",
+    "unmet, ZED, al, ms okafor",
+    "17:10-17:20, KIM, bo, ms okafor, a1",
+    "9:00 - 9:10, jo, Ana, Gone, B2, Amal",
+    "unmet, JO, ANA, MS OKAFOR",
+  ]
+  expect_changes(sent, with_okafor("17:00-19:00") + people, [
+    "Family  Child  Teacher    Was                       Now",
+    "Jo      Ana    Ms Okafor  unmet                     17:00-17:10 A1",
+    "Kim     Bo     Ms Okafor  17:10-17:20 a1            unmet",
+    "ZED     al     ms okafor  unmet                     -",
+    "jo      Ana    Gone       09:00-09:10 B2 with Amal  -",
+  ])
+}

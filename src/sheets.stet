@@ -1,6 +1,8 @@
 // The sheets that the office prints. Each is a text that ends with a newline.
 
 import unicode
+import ./bookings { Line }
+import ./changes { Change }
 import ./evening { Appointment, Evening, FamilyId, InterpreterId, TeacherId }
 import ./reasons
 import ./schedule { Schedule }
@@ -118,6 +120,30 @@ pub fn unmet_list(schedule: Schedule) -> Text {
 
   body = if schedule.unmet.is_empty() { "None.\n" } else { unicode.format_table(rows, []) }
   sheet(evening, "Requests that need another day", body)
+}
+
+fn booking_text(line: Line?) -> Text {
+  meeting = (line else return "-").meeting else return "unmet"
+  interpreter = meeting.interpreter.map(name => " with {name}") else ""
+  "{meeting.time.text()} {meeting.room}{interpreter}"
+}
+
+// For the office, which has to tell these people.
+pub fn change_list(evening: Evening, changes: [Change]) -> Text {
+  var rows: List<List<Text>> = [["Family", "Child", "Teacher", "Was", "Now"]]
+  for change in changes {
+    names = change.names()
+    rows.push([
+      names.family,
+      names.child,
+      names.teacher,
+      booking_text(change.was()),
+      booking_text(change.now()),
+    ])
+  }
+
+  body = if changes.is_empty() { "None.\n" } else { unicode.format_table(rows, []) }
+  sheet(evening, "Changes", body)
 }
 
 // For the office, to judge the schedule before it hands anything out.

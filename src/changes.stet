@@ -51,3 +51,29 @@ pub fn since(sent: [Line], schedule: Schedule) -> List<Change> {
 
   changed + sent.filter(line => line.request is none).map(line => Change.withdrawn(line))
 }
+
+// Whose sheets to print. The sets hold names' keys. A teacher who also interprets is one person,
+// but a family that has a teacher's name isn't that teacher.
+pub type Owners = everyone | named(families: Set<Text>, staff: Set<Text>)
+
+pub fn Owners.has_family(self, name: Str) -> Bool {
+  :named(families, _) = self else return true
+  families.has(spelling.name_key(name))
+}
+
+pub fn Owners.has_staff(self, name: Str) -> Bool {
+  :named(_, staff) = self else return true
+  staff.has(spelling.name_key(name))
+}
+
+pub fn named_in(changes: [Change]) -> Owners {
+  var families = Set<Text>(), staff = Set<Text>()
+  for change in changes {
+    _ = families.add(spelling.name_key(change.names().family))
+    _ = staff.add(spelling.name_key(change.names().teacher))
+    if change.was()?.meeting?.interpreter is some(name) { _ = staff.add(spelling.name_key(name)) }
+    if change.now()?.meeting?.interpreter is some(name) { _ = staff.add(spelling.name_key(name)) }
+  }
+
+  :named(families, staff)
+}

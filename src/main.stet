@@ -2,7 +2,7 @@ import cli
 import io
 import system
 import ./bookings { Line }
-import ./changes { Change }
+import ./changes { Change, Owners }
 import ./outline { Mistake }
 import ./planner
 import ./reader
@@ -11,10 +11,11 @@ import ./sheets
 
 // Books a parent evening's meetings, and prints its sheets.
 data Options {
-  file: cli.FileOrDash,                   // the evening's details, or - for standard input
-  keep: cli.FileOrDash?,                  // a saved list of bookings, whose meetings are kept
-  only: Part?,                            // print just one kind of sheet, or the list to save
-  pages: Bool,                            // start each sheet on a new page
+  file: cli.FileOrDash,  // the evening's details, or - for standard input
+  keep: cli.FileOrDash?,  // a saved list of bookings, whose meetings are kept
+  changed: Bool,  // with --keep, leave out the sheets of people with no changes
+  only: Part?,  // print just one kind of sheet, or the list to save
+  pages: Bool,  // start each sheet on a new page
   rounds: Size = planner.default_rounds,  // how long to look for improvements
 }
 
@@ -35,36 +36,37 @@ fn is_printed(part: Part, options: Options) -> Bool {
   }
 }
 
-fn sheets_of(schedule: Schedule, changed: [Change], part: Part) -> List<Text> {
+fn sheets_of(schedule: Schedule, rows: [Change], owners: Owners, part: Part) -> List<Text> {
   match part {
     :summary => [sheets.summary(schedule)]
     :unmet => [sheets.unmet_list(schedule)]
-    :changes => [sheets.change_list(schedule.evening, changed)]
-    :slips => sheets.family_slips(schedule)
-    :doors => sheets.door_lists(schedule)
-    :interpreters => sheets.interpreter_schedules(schedule)
+    :changes => [sheets.change_list(schedule.evening, rows)]
+    :slips => sheets.family_slips(schedule, owners)
+    :doors => sheets.door_lists(schedule, owners)
+    :interpreters => sheets.interpreter_schedules(schedule, owners)
     :bookings => [bookings.list_text(schedule)]
   }
 }
 
 fn printout(schedule: Schedule, sent: [Line], options: Options) -> Text {
   form_feed = "\u{C}"
-  changed = if options.keep is none { [] } else { changes.since(sent, schedule) }
+  rows = if options.keep is none { [] } else { changes.since(sent, schedule) }
+  owners = if options.changed { changes.named_in(rows) } else { Owners.everyone }
 
   Part.all
     .filter(part => is_printed(part, options))
-    .flat_map(part => sheets_of(schedule, changed, part))
+    .flat_map(part => sheets_of(schedule, rows, owners, part))
     .join(if options.pages { form_feed } else { "\n" })
 }
 
 fn usage_problem(options: Options) -> LogLine? {
-  list = options.keep
-    else return if options.only == :changes { "--only changes needs --keep" } else { none }
-  if list.file() is none and options.file.file() is none {
-    return "FILE and --keep can't both be standard input"
+  match options.keep {
+    none if options.changed => "--changed needs --keep"
+    none if options.only == :changes => "--only changes needs --keep"
+    some(list) if list.file() is none and options.file.file() is none =>
+      "FILE and --keep can't both be standard input"
+    else => none
   }
-
-  none
 }
 
 fn read_file(file: cli.FileOrDash) -> List<u8> {

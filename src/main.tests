@@ -436,3 +436,117 @@ test "rows follow the file, and then withdrawn lines follow the list and its spe
     "jo      Ana    Gone       09:00-09:10 B2 with Amal  -",
   ])
 }
+
+test "after a cancellation, --changed prints only the sheets that need it" with scenarios {
+  people = """
+    teacher: Mr Bell
+      room: A2
+    interpreter: Amal
+      speaks: Arabic
+    family: Jo
+      Ana sees: Ms Okafor
+      Leo sees: Ms Okafor
+    family: Novak
+      Petra sees: Ms Okafor
+    family: Haddad
+      language: Arabic
+      Nour sees: Mr Bell
+    family: Lee
+      Min sees: Ms Okafor
+    """
+  sent = [
+    "bookings: Spring",
+    "17:00-17:10, Jo, Ana, Ms Okafor, A1",
+    "unmet, Jo, Leo, Ms Okafor",
+    "17:10-17:20, Kim, Bo, Ms Okafor, A1",
+    "17:20-17:30, Novak, Petra, Ms Okafor, A1",
+    "17:07-17:17, Haddad, Nour, Mr Bell, A2, Amal",
+  ]
+  printed = """
+    Spring
+    Summary
+    =======
+    Requests booked: 4 of 5
+    Families coming: 4 of 4
+
+    Spring
+    Requests that need another day
+    ==============================
+    Family  Child  Teacher    Interpreter for  Why
+    Jo      Leo    Ms Okafor                   the teacher is booked whenever the family can come
+
+    Spring
+    Changes
+    =======
+    Family  Child  Teacher    Was             Now
+    Lee     Min    Ms Okafor  -               17:10-17:20 A1
+    Kim     Bo     Ms Okafor  17:10-17:20 A1  -
+
+    Spring
+    Family slip: Lee
+    ================
+    Time         Room  Teacher    Child
+    17:10-17:20  A1    Ms Okafor  Min
+
+    Spring
+    Door list: Ms Okafor, A1
+    ========================
+    Time         Child  Family
+    17:00-17:10  Ana    Jo
+    17:10-17:20  Min    Lee
+    17:20-17:30  Petra  Novak
+
+    """
+  evening = with_okafor("17:00-17:30") + people
+  with_tool(() => {
+    expect run_keeping(sent, "--changed --rounds 0", evening) == CommandResult { stdout: printed }
+    expect run_keeping(sent, "--changed --only bookings", evening)
+      == run_keeping(sent, "--only bookings", evening)
+    expect_wrong_usage("in --changed", "--changed needs --keep")
+  })
+}
+
+test "--changed reaches whoever is named in Was or Now, but not a namesake" with scenarios {
+  people = """
+    teacher: Mr Bell
+      room: A2
+    teacher: Rosa
+      room: A3
+      free: 18:00-19:00
+    interpreter: Rosa
+      speaks: Arabic
+      free: 17:00-17:30
+    interpreter: Amal
+      speaks: French
+    interpreter: Dina
+      speaks: Arabic
+    interpreter: Jo
+      speaks: Arabic
+    family: Jo
+      language: Arabic
+      Ana sees: Ms Okafor
+    family: Ms Okafor
+      Bo sees: Mr Bell
+    family: Kim
+      Cy sees: Mr Bell
+    """
+  sent = [
+    "bookings: Spring",
+    "17:00-17:10, Jo, Ana, Ms Okafor, A1, AMAL",
+    "17:00-17:10, Ms Okafor, Bo, Mr Bell, A2",
+    "17:10-17:20, Kim, Cy, Mr Bell, A2",
+    "17:30-17:40, KIM, Cy, Gone, A4, dina",
+  ]
+  with_tool(() => {
+    printed = run_keeping(sent, "--changed --pages", with_okafor("17:00-19:00") + people).stdout
+    expect printed.split('\u{C}').map(sheet => sheet.lines()[1])[3..] == [
+      "Family slip: Jo",
+      "Family slip: Kim",
+      "Door list: Ms Okafor, A1",
+      "Door list: Rosa, A3",
+      "Interpreter schedule: Rosa",
+      "Interpreter schedule: Amal",
+      "Interpreter schedule: Dina",
+    ]
+  })
+}

@@ -2,7 +2,7 @@
 
 import unicode
 import ./bookings { Line }
-import ./changes { Change }
+import ./changes { Change, Owners }
 import ./evening { Appointment, Evening, FamilyId, InterpreterId, TeacherId }
 import ./reasons
 import ./schedule { Schedule }
@@ -93,17 +93,31 @@ fn interpreter_schedule(schedule: Schedule, id: InterpreterId) -> Text {
   sheet(evening, "Interpreter schedule: {evening.interpreters[id].name}", body)
 }
 
-pub fn family_slips(schedule: Schedule) -> List<Text> {
-  List.filled_by(schedule.evening.families.size, at => family_slip(schedule, FamilyId(at)))
+pub fn family_slips(schedule: Schedule, owners: Owners = :everyone) -> List<Text> {
+  var slips = List<Text>()
+  for id: FamilyId, family in schedule.evening.families {
+    if owners.has_family(family.name) { slips.push(family_slip(schedule, id)) }
+  }
+
+  slips
 }
 
-pub fn door_lists(schedule: Schedule) -> List<Text> {
-  List.filled_by(schedule.evening.teachers.size, at => door_list(schedule, TeacherId(at)))
+pub fn door_lists(schedule: Schedule, owners: Owners = :everyone) -> List<Text> {
+  var lists = List<Text>()
+  for id: TeacherId, teacher in schedule.evening.teachers {
+    if owners.has_staff(teacher.name) { lists.push(door_list(schedule, id)) }
+  }
+
+  lists
 }
 
-pub fn interpreter_schedules(schedule: Schedule) -> List<Text> {
-  count = schedule.evening.interpreters.size
-  List.filled_by(count, at => interpreter_schedule(schedule, InterpreterId(at)))
+pub fn interpreter_schedules(schedule: Schedule, owners: Owners = :everyone) -> List<Text> {
+  var schedules = List<Text>()
+  for id: InterpreterId, interpreter in schedule.evening.interpreters {
+    if owners.has_staff(interpreter.name) { schedules.push(interpreter_schedule(schedule, id)) }
+  }
+
+  schedules
 }
 
 // For the office, which has to arrange these meetings.

@@ -40,12 +40,13 @@ def table_rows(lines):
     ]
 
 
-def read_sheets(school, printed):
+def read_sheets(school, printed, has_changes=False):
     """Returns each sheet's lines by its heading. Everyone has one, in the order of the file."""
     sheets = [sheet.splitlines() for sheet in printed.split("\f")]
     assert [heading for _, heading, *_ in sheets] == [
         "Summary",
         "Requests that need another day",
+        *(["Changes"] if has_changes else []),
         *(f"Family slip: {name}" for name in school.families),
         *(f"Door list: {name}, {teacher.room}" for name, teacher in school.teachers.items()),
         *(f"Interpreter schedule: {name}" for name in school.interpreters),
@@ -158,14 +159,14 @@ class Bookings:
         staff = [teacher_name] + [name for name, i in self.school.interpreters.items() if language in i.speaks]
         return {m.family for name in staff for m in self.diaries[name]}.union(self.apart[family_name])
 
-    def check_nobody_could_give_way(self, family_name, child, teacher_name):
+    def check_nobody_could_give_way(self, family_name, child, teacher_name, kept):
         for giver in self.rivals(family_name, teacher_name):
             visit = self.diaries[giver]
-            for kept in visit:
-                given_up = [m for m in visit if m != kept]
+            for retained in visit:
+                given_up = [m for m in visit if m != retained and m not in kept]
                 for m in given_up:
                     self.strike_out(m)
-                assert self.reason(family_name, child, teacher_name), (family_name, kept)
+                assert self.reason(family_name, child, teacher_name), (family_name, retained)
                 for m in given_up:
                     self.write_in(m)
 
@@ -216,8 +217,10 @@ def check_summary(school, lines, booked, asked, waits):
     assert int(longest) == waits[family] == max(waits.values()), lines
 
 
-def audit(school, printed):
-    sheets = read_sheets(school, printed)
+def audit(school, printed, kept=None):
+    """`kept` has the meetings that a run with --keep had to keep."""
+    sheets = read_sheets(school, printed, has_changes=kept is not None)
+    kept = set(kept or [])
     meetings, unmet = [], []
     for name in school.families:
         on_slip, left_over = read_slip(name, sheets[f"Family slip: {name}"])
@@ -226,12 +229,14 @@ def audit(school, printed):
     asked = [(name, *request) for name, f in school.families.items() for request in f.requests]
     assert Counter([(m.family, m.child, m.teacher) for m in meetings] + unmet) == Counter(asked)
 
+    assert kept <= set(meetings), kept - set(meetings)
+
     bookings = Bookings(school, meetings)
     bookings.check_rules(meetings)
     reasons = check_unmet_list(bookings, sheets["Requests that need another day"], unmet)
     for family, child, teacher in unmet:
         if not bookings.diaries[family]:
-            bookings.check_nobody_could_give_way(family, child, teacher)
+            bookings.check_nobody_could_give_way(family, child, teacher, kept)
 
     diaries, waits = bookings.diaries, {}
     for name in school.families:

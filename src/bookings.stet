@@ -3,6 +3,7 @@
 import ./clock { Span }
 import ./evening { Appointment, Evening, RequestId }
 import ./outline { Mistake }
+import ./promises
 import ./schedule { Schedule }
 import ./spelling
 
@@ -43,6 +44,16 @@ fn meeting_of(evening: Evening, booked: Appointment) -> Meeting {
 
 // A line for each request, in the file's order.
 pub fn lines_of(schedule: Schedule) -> List<Line> {
+  claim result.size == schedule.evening.requests.size
+  claim every at, line in result { line.request == RequestId(at) }
+  claim every booked in schedule.appointments {
+    promises.is_as_listed(schedule.evening, result[Int(booked.request)], booked)
+  }
+
+  claim every line in result {
+    line.meeting is none or any booked in schedule.appointments { line.request == booked.request }
+  }
+
   evening = schedule.evening
   var lines = List.filled_by(evening.requests.size, at => {
     Line { names: names_of(evening, RequestId(at)), request: RequestId(at), meeting: none }
@@ -101,13 +112,34 @@ fn parse_line(text: Str) -> (Names, Meeting?)? {
 const line_forms = `"17:00-17:10, FAMILY, CHILD, TEACHER, ROOM" and any interpreter, `
   + `or "unmet, FAMILY, CHILD, TEACHER"`
 
+fn requests_by_key(evening: Evening) -> Map<Names, RequestId> {
+  claim every key, id in result {
+    Int(id) < evening.requests.size
+      and every other, other_id in result { other_id != id or other == key }
+  }
+
+  var requests = Map<Names, RequestId>()
+  for id: RequestId, _ in evening.requests {
+    invariant every _, done in requests { Int(done) < Int(id) }
+
+    requests[names_of(evening, id).key()] = id
+  }
+
+  requests
+}
+
 // Reads a list that was saved for this evening, or says which line is wrong.
 pub fn read_list(file: [u8], evening: Evening) -> List<Line> {
-  var requests = Map<Names, RequestId>()
-  for id: RequestId, _ in evening.requests { requests[names_of(evening, id).key()] = id }
+  claim if succeeds { promises.is_list_for(evening, result) }
 
+  requests = requests_by_key(evening)
   var lines = List<Line>(), line_numbers = Map<Names, Int>(), has_heading = false
   outline.for_each_line(file, (text, number) => {
+    invariant promises.is_list_for(evening, lines)
+    invariant every key, id in requests {
+      line_numbers.has(key) or every line in lines { line.request != id }
+    }
+
     if not has_heading {
       check_heading(text, number, evening)
       has_heading = true

@@ -167,16 +167,26 @@ fn could_make_room(
     }
   }
 
+  prove every giver: FamilyId, fewer: List<Appointment> {
+    if rules.gives_way(meetings, kept, giver, fewer) {
+      any retained in meetings { retained.family == giver and fewer.has(retained) }
+    }
+  }
+
   false
 }
 
-proof fn filtering_keeps_the_rules(evening: Evening, meetings: [Appointment], part: [Appointment]) {
+pub proof fn filtering_keeps_the_rules(
+  evening: Evening,
+  meetings: [Appointment],
+  part: [Appointment],
+) {
   require rules.is_valid(evening, meetings) and is_part(part, meetings)
 
   claim rules.is_valid(evening, part)
 }
 
-proof fn fits_among_fewer(
+pub proof fn fits_among_fewer(
   evening: Evening,
   meetings: [Appointment],
   fewer: [Appointment],

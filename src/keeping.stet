@@ -4,6 +4,9 @@ import ./bookings { Line }
 import ./clock { Time }
 import ./evening { Appointment, Evening, InterpreterId, RequestId }
 import ./gaps
+import ./meaning
+import ./promises
+import ./rules
 import ./spelling
 
 fn interpreter_named(evening: Evening, name: Str) -> InterpreterId? {
@@ -21,7 +24,17 @@ fn starting_at(evening: Evening, id: RequestId, start: Time) -> Appointment? {
 
 // The line's meeting, if it's still requested, its room and length are still its teacher's, and its
 // interpreter is still in the file.
-pub fn as_listed(evening: Evening, line: Line) -> Appointment? {
+fn as_listed(evening: Evening, line: Line) -> Appointment? {
+  claim if result is some(found) { promises.is_as_listed(evening, line, found) }
+  claim if meaning.offers_nobody_twice(evening) {
+    every promised: Appointment {
+      if promises.is_as_listed(evening, line, promised)
+          and rules.is_as_requested(evening, promised) {
+        result == promised
+      }
+    }
+  }
+
   listed = try line.meeting
   meeting = try starting_at(evening, try line.request, listed.time.start)
   room = evening.rooms[meeting.room].name
@@ -47,17 +60,39 @@ fn with_same_start(evening: Evening, line: Line) -> List<Appointment> {
 
 // Keeps each meeting that's allowed beside those kept so far. The rules allow one for each request.
 fn keep_in_order(evening: Evening, edit kept: List<Appointment>, wanted: [Appointment]) {
+  proved require rules.is_valid(evening, kept)
+  claim rules.is_valid(evening, kept) and (old kept).is_prefix_of(kept)
+  claim every meeting in kept { (old kept).has(meeting) or wanted.has(meeting) }
+  claim every meeting in wanted {
+    kept.has(meeting) or not rules.is_valid(evening, kept + [meeting])
+  }
+
   for meeting in wanted {
     if gaps.can_add(evening, kept, meeting) { kept.push(meeting) }
   }
 }
 
 pub fn choose(evening: Evening, sent: [Line]) -> List<Appointment> {
+  claim rules.is_valid(evening, result)
+  claim if meaning.offers_nobody_twice(evening) { promises.are_kept(evening, sent, result) }
+
   var kept = List<Appointment>()
   keep_in_order(evening, edit kept, sent.filter_map(line => as_listed(evening, line)))
+
+  spec exact = kept
+  prove every meeting in exact { promises.is_listed(evening, sent, meeting) }
+  prove exact.filter(meeting => promises.is_listed(evening, sent, meeting)) == exact
+  prove if meaning.offers_nobody_twice(evening) {
+    every promised: Appointment {
+      if promises.is_listed(evening, sent, promised) and not exact.has(promised) {
+        not rules.is_valid(evening, exact + [promised])
+      }
+    }
+  }
 
   done = Set.of(kept.map(meeting => meeting.request))
   remaining = sent.filter(line => line.request is some(id) and not done.has(id))
   keep_in_order(evening, edit kept, remaining.flat_map(line => with_same_start(evening, line)))
+  proof promises.kept_among_more(evening, sent, exact, kept)
   kept
 }

@@ -6,6 +6,7 @@ import ./evening { Appointment, Evening, FamilyId }
 import ./keeping
 import ./meaning
 import ./outline { Section }
+import ./promises
 import ./rules
 import ./schedule { Schedule }
 import ./sharing
@@ -17,6 +18,9 @@ pub const default_rounds = 300
 // `sent` is the list of bookings that the office has handed out slips for.
 pub fn plan(evening: Evening, rounds: Size = default_rounds, sent: [Line] = []) -> Schedule {
   claim result.evening == evening
+  claim if meaning.offers_nobody_twice(evening) {
+    promises.are_kept(evening, sent, result.appointments)
+  }
 
   kept = keeping.choose(evening, sent)
   var board = Timetable.new(evening)
@@ -24,8 +28,10 @@ pub fn plan(evening: Evening, rounds: Size = default_rounds, sent: [Line] = []) 
   visits.book_everyone(edit board)
   _ = sharing.share_out(edit board)
   chains.improve(edit board, rounds)
-  Schedule.approve(evening, board.appointments(), kept)
+  booked = Schedule.approve(evening, board.appointments(), kept)
     else panic("the search books only in openings, leaves none unused, and ends by sharing out")
+  proof promises.kept_among_more(evening, sent, booked.kept, booked.appointments)
+  booked
 }
 
 // The harms again, now in terms of what the office typed. These join the reader's proof to the

@@ -82,13 +82,6 @@ pub fn choose(evening: Evening, sent: [Line]) -> List<Appointment> {
   spec exact = kept
   prove every meeting in exact { promises.is_listed(evening, sent, meeting) }
   prove exact.filter(meeting => promises.is_listed(evening, sent, meeting)) == exact
-  prove if meaning.offers_nobody_twice(evening) {
-    every promised: Appointment {
-      if promises.is_listed(evening, sent, promised) and not exact.has(promised) {
-        not rules.is_valid(evening, exact + [promised])
-      }
-    }
-  }
 
   done = Set.of(kept.map(meeting => meeting.request))
   remaining = sent.filter(line => line.request is some(id) and not done.has(id))

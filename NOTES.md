@@ -57,6 +57,8 @@
   it out.
 - A listed time outside the evening's hours, or a room or interpreter that the file doesn't have,
   isn't a mistake in the list. That meeting just can't be kept as listed.
+- Changes compares with the list as it's given, so a meeting that the office has moved there by hand
+  has no row if it's kept.
 - A request that's listed as `unmet` has no priority over a new one.
 - In Changes, Was has the list's spelling of the room and the interpreter. A withdrawn line has a row
   even if it was unmet.

@@ -1,10 +1,7 @@
 # Notes
 
 ## Open questions
-- Are two lines with the same family, child and teacher a mistake in the list even if that request
-  has been withdrawn? For now they are, since the list contradicts itself either way.
-- With `--changed`, does a teacher who also interprets get both sheets if a row names them in just
-  one job? For now they do, since one person owns both. A family never counts as a member of staff.
+None.
 
 ## Rules that must always hold
 1. No family, teacher or interpreter is ever expected in two meetings at once.
@@ -62,4 +59,8 @@
 - A request that's listed as `unmet` has no priority over a new one.
 - In Changes, Was has the list's spelling of the room and the interpreter. A withdrawn line has a row
   even if it was unmet.
+- Two lines with the same family, child and teacher are a mistake in the list, even if that request
+  has been withdrawn.
+- With `--changed`, a teacher who also interprets gets both sheets, even if a row names them in just
+  one job. A family never counts as a member of staff.
 - The list is only opened once the evening's file has been accepted.

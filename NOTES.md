@@ -1,12 +1,17 @@
 # Notes
 
 ## Open questions
-None.
+- **May a household be asked to arrive while one that it's apart from is still at school?** The rule
+  for `arrive early` would do that: if Jo's last meeting ends at 17:10 and Sam's first is at 17:15,
+  15 minutes early is 17:00. That breaks rule 3, so for now Sam is asked for 17:15, once Jo has
+  finished and the separation has passed. No meeting moves, so Sam may have no time to sign in. The
+  alternative is to book such households further apart, which could leave more requests unmet.
 
 ## Rules that must always hold
 1. No family, teacher or interpreter is ever expected in two meetings at once.
 2. Families and interpreters always have time to walk from one room to the next.
-3. Households that asked to attend separately are never at school at the same time.
+3. Households that asked to attend separately are never at school at the same time. A visit starts
+   at the arrival time, if the slip gives one, and the separation lies between the visits.
 4. Every request is booked exactly once, or listed as needing another day, and never both.
 5. Nobody is booked at a time when they aren't free.
 6. A family that needs an interpreter has one who speaks its language, at every meeting.
@@ -18,11 +23,14 @@ None.
 9. A listed meeting that's still requested changes only if it can't be held as listed beside the
    kept ones. An unedited file with its own list gives the same schedule.
 10. Every meeting that's added, altered or lost appears in Changes.
-11. All of these hold whatever the list says.
+11. A slip never asks a family to arrive after its first meeting has begun, or when it isn't free.
+12. `arrive early` only adds a line to slips. Without it, no sheet gives an arrival time.
+13. All of these hold whatever the list says.
 
 ## Other rules
 - A family's wait is all the time between its first and last meetings that isn't spent in one,
-  including walking and any break in its own free times. It has no limit.
+  including walking and any break in its own free times. It has no limit. Arriving early isn't part
+  of it.
 - The order of the file gives no priority. Once a family has one meeting, nothing evens out the rest,
   so one may get three and another one.
 - A family keeps one interpreter where that's easy, but may change for a meeting or a shorter wait.

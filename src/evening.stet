@@ -27,8 +27,9 @@ pub data Request { family: FamilyId, child: Text, teacher: TeacherId }
 pub data Evening {
   title: Text,
   hours: Span,
-  step: Length,         // Meetings start at multiples of this, counted from the start of the hours.
+  step: Length,  // Meetings start at multiples of this, counted from the start of the hours.
   separation: Minutes,  // The least time between the visits of households that attend separately.
+  arrive_early: Minutes?,  // Without this, slips don't say when to arrive.
   rooms: List<Room>,
   languages: List<Text>,
   teachers: List<Teacher>,

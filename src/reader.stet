@@ -522,7 +522,7 @@ fn read_sections(sections: [Section]) -> Evening {
   claim if succeeds { meaning.offers_nobody_twice(result) }
 
   settings = only_evening(sections)
-  settings.allow_only(["hours", "minutes", "walking", "step", "separation"])
+  settings.allow_only(["hours", "minutes", "walking", "step", "separation", "arrive early"])
   hours_field = settings.required("hours")
   hours = read_span(hours_field.value, hours_field)
   usual_length = read_length(settings.required("minutes"))
@@ -530,6 +530,7 @@ fn read_sections(sections: [Section]) -> Evening {
   step = settings.optional("step").map(field => read_length(field)) else 1
   separation =
     settings.optional("separation").map(field => read_minutes(field)) else default_separation
+  arrive_early = settings.optional("arrive early").map(field => read_minutes(field))
 
   teacher_sections = of_kind(sections, :teacher)
   teacher_names = names_of("teacher", teacher_sections)
@@ -561,6 +562,7 @@ fn read_sections(sections: [Section]) -> Evening {
     hours,
     step,
     separation,
+    arrive_early,
     rooms,
     languages: languages.typed,
     teachers,

@@ -41,6 +41,12 @@ test "reads the optional settings" {
   expect (read.step, read.separation) == (5, 0)
 }
 
+test "reads how early to arrive, where 0 isn't the same as no line" {
+  minutes = each(0, 15, 1440)
+  expect read_evening(settings + "Arrive Early: {minutes}").arrive_early == minutes
+  expect read_evening(settings).arrive_early is none
+}
+
 test "a walk holds both ways, and other rooms are the usual walk apart" {
   read = read_evening(settings + "walk: 1\nfrom: A1, A2\nto: a2, a1\n" + staff)
   expect read.rooms == [
@@ -103,6 +109,15 @@ test "mistakes in the settings, rooms and staff" {
   expect mistake_in("walk: 2\nfrom: A1\nto: A9") == `8: there's no teacher's room called "A9"`
   expect mistake_in("walk: 2\nfrom: A1\nto: A2\nwalk: 4\nfrom: A2\nto: A1")
     == "9: the walk from A2 to A1 was already given a different time"
+}
+
+test "mistakes in how early to arrive" {
+  expect mistake_in("arrive early: {each("-1", "1441", "15 min", "7.5", "none")}")
+    == "6: expected a number of minutes, up to 1440"
+  expect mistake_in("arrive early: 15\narrive early: 15")
+    == `7: "arrive early" was already given on line 6`
+  expect mistake_in("arrive: 15")
+    == `6: expected one of hours, minutes, walking, step, separation, arrive early, but found "arrive"`
 }
 
 test "mistakes in a family" {

@@ -40,3 +40,48 @@ test "there's no arrival time without the line, or without a meeting" {
   expect arrivals(people, times) == ["-", "-"]
   expect arrivals("arrive early: 5\n" + people, times) == ["17:25", "-"]
 }
+
+// Jo's meetings run from 17:20 to 17:50. Kim is apart from nobody, and starts when Sam does.
+fn arrivals_after_jo(separation: Int, sam: Str) -> List<Text> {
+  (jo_asks, sam_asks) = each(("apart from: Sam", ""), ("", "apart from: Jo"))
+  lines = """
+    arrive early: 15
+    separation: {separation}
+    family: Jo
+      {jo_asks}
+      Ana sees: A, B
+    family: Sam
+      {sam_asks}
+      Ana sees: A
+    family: Kim
+      Bo sees: C
+    """
+  arrivals(lines, ["17:40-17:50", "17:20-17:30", sam, sam])
+}
+
+test "a household isn't asked to come until one that it's apart from has had time to leave" {
+  expect arrivals_after_jo(5, "17:55-18:05") == ["17:05", "17:55", "17:40"]
+  expect arrivals_after_jo(0, "17:50-18:00") == ["17:05", "17:50", "17:35"]
+  expect arrivals_after_jo(5, "18:09-18:19") == ["17:05", "17:55", "17:54"]
+  expect arrivals_after_jo(5, "18:11-18:21") == ["17:05", "17:56", "17:56"]
+}
+
+test "a household that's apart from several waits for the last of those that come before it" {
+  lines = """
+    arrive early: 1440
+    family: Sam
+      apart from: Jo, Kim, Lee, Max
+      Ana sees: A
+    family: Jo
+      Ana sees: A
+    family: Kim
+      Ana sees: A
+    family: Lee
+      Ana sees: A
+    family: Max
+      free: none
+      Ana sees: A
+    """
+  expect arrivals(lines, ["18:00-18:10", "17:30-17:40", "17:10-17:20", "18:40-18:50", "unmet"])
+    == ["17:45", "17:00", "17:00", "18:15", "-"]
+}

@@ -550,3 +550,344 @@ test "--changed reaches whoever is named in Was or Now, but not a namesake" with
     ]
   })
 }
+
+// The first five lines of a file.
+fn arriving_early(minutes: Int, hours: Str = "17:00-19:00") -> Text {
+  "evening: Spring\nhours: {hours}\nminutes: 10\nwalking: 3\narrive early: {minutes}\n"
+}
+
+fn expect_slips(evening: Str, printed: Str) {
+  with_tool(() => {
+    expect run_command("- --only slips", input: evening) == CommandResult { stdout: printed }
+  })
+}
+
+test "a slip says when to arrive for the family's first meeting" with scenarios {
+  people = """
+    teacher: Ms Okafor
+      room: A1
+      free: 18:20-18:30
+    teacher: Mr Bell
+      room: A2
+      free: 18:05-18:15
+    family: Novak
+      Petra sees: Ms Okafor
+      Jan sees: Mr Bell
+    """
+  printed = """
+    Spring
+    Family slip: Novak
+    ==================
+    Please arrive at 17:50.
+    Time         Room  Teacher    Child  Then
+    18:05-18:15  A2    Mr Bell    Jan    3 min walk
+    18:20-18:30  A1    Ms Okafor  Petra
+
+    """
+  expect_slips(arriving_early(15) + people, printed)
+}
+
+test "nobody is asked to come before the evening opens or they're free" with scenarios {
+  people = """
+    teacher: Ms Okafor
+      room: A1
+      free: 17:00-17:10
+    teacher: Mr Bell
+      room: A2
+      free: 17:05-17:15
+    teacher: Mrs Ito
+      room: A3
+      free: 17:30-17:40
+    teacher: Dr Sato
+      room: Lab
+      free: 17:40-17:50
+    family: Novak
+      Petra sees: Ms Okafor
+    family: Nguyen
+      free: 16:30-18:00
+      Minh sees: Mr Bell
+    family: Diallo
+      free: 17:30-19:00
+      Awa sees: Mrs Ito
+    family: Morales
+      free: 17:30-19:00
+      Ana sees: Dr Sato
+    """
+  printed = """
+    Spring
+    Family slip: Novak
+    ==================
+    Please arrive at 17:00.
+    Time         Room  Teacher    Child
+    17:00-17:10  A1    Ms Okafor  Petra
+
+    Spring
+    Family slip: Nguyen
+    ===================
+    Please arrive at 17:00.
+    Time         Room  Teacher  Child
+    17:05-17:15  A2    Mr Bell  Minh
+
+    Spring
+    Family slip: Diallo
+    ===================
+    Please arrive at 17:30.
+    Time         Room  Teacher  Child
+    17:30-17:40  A3    Mrs Ito  Awa
+
+    Spring
+    Family slip: Morales
+    ====================
+    Please arrive at 17:30.
+    Time         Room  Teacher  Child
+    17:40-17:50  Lab   Dr Sato  Ana
+
+    """
+  expect_slips(arriving_early(15) + people, printed)
+}
+
+test "a break in free time holds an arrival back, but a join doesn't" with scenarios {
+  people = """
+    teacher: Ms Okafor
+      room: A1
+      free: 17:30-17:40
+    teacher: Mr Bell
+      room: A2
+      free: 17:30-17:40
+    teacher: Mrs Ito
+      room: A3
+      free: 17:30-17:40
+    family: Novak
+      free: 17:00-17:20, 17:25-18:00
+      Petra sees: Ms Okafor
+    family: Nguyen
+      free: 17:25-18:00, 17:00-17:25
+      Minh sees: Mr Bell
+    family: Diallo
+      free: 17:18-17:28, 17:25-18:00
+      Awa sees: Mrs Ito
+    """
+  printed = """
+    Spring
+    Family slip: Novak
+    ==================
+    Please arrive at 17:25.
+    Time         Room  Teacher    Child
+    17:30-17:40  A1    Ms Okafor  Petra
+
+    Spring
+    Family slip: Nguyen
+    ===================
+    Please arrive at 17:15.
+    Time         Room  Teacher  Child
+    17:30-17:40  A2    Mr Bell  Minh
+
+    Spring
+    Family slip: Diallo
+    ===================
+    Please arrive at 17:18.
+    Time         Room  Teacher  Child
+    17:30-17:40  A3    Mrs Ito  Awa
+
+    """
+  expect_slips(arriving_early(15) + people, printed)
+}
+
+test "arriving 0 minutes early gives the first meeting's start" with scenarios {
+  people = """
+    teacher: Ms Okafor
+      room: A1
+      free: 17:30-17:40
+    family: Novak
+      Petra sees: Ms Okafor
+    """
+  printed = """
+    Spring
+    Family slip: Novak
+    ==================
+    Please arrive at 17:30.
+    Time         Room  Teacher    Child
+    17:30-17:40  A1    Ms Okafor  Petra
+
+    """
+  expect_slips(arriving_early(0) + people, printed)
+}
+
+test "arriving a whole day early gives the opening time" with scenarios {
+  people = """
+    teacher: Ms Okafor
+      room: A1
+      free: 09:30-09:40
+    family: Novak
+      Petra sees: Ms Okafor
+    """
+  printed = """
+    Spring
+    Family slip: Novak
+    ==================
+    Please arrive at 08:15.
+    Time         Room  Teacher    Child
+    09:30-09:40  A1    Ms Okafor  Petra
+
+    """
+  expect_slips(arriving_early(1440, hours: "08:15-10:00") + people, printed)
+}
+
+test "only a slip with a meeting has an arrival, which isn't part of the wait" with scenarios {
+  people = """
+    teacher: Ms Okafor
+      room: A1
+      free: 17:30-17:40
+    teacher: Mr Bell
+      room: A2
+      free: 17:45-17:55
+    teacher: Dr Sato
+      room: Lab
+      free: 18:30-18:40
+    interpreter: Amal
+      speaks: Arabic
+      free: 17:30-18:00
+    family: Haddad
+      free: 17:00-18:00
+      language: Arabic
+      Nour sees: Ms Okafor
+      Nour sees: Mr Bell
+      Sami sees: Dr Sato
+    family: Novak
+      free: 18:00-19:00
+      Petra sees: Ms Okafor
+    """
+  printed = """
+    Spring
+    Summary
+    =======
+    Requests booked: 2 of 4
+    Families coming: 1 of 2
+    Average wait, with walking: 5.0 min
+    Longest wait, with walking: 5 min (Haddad)
+
+    Spring
+    Requests that need another day
+    ==============================
+    Family  Child  Teacher    Interpreter for  Why
+    Haddad  Sami   Dr Sato    Arabic           the teacher and the family have no time in common
+    Novak   Petra  Ms Okafor                   the teacher and the family have no time in common
+
+    Spring
+    Family slip: Haddad
+    ===================
+    Please arrive at 17:20.
+    Time         Room  Teacher    Child  Interpreter  Then
+    17:30-17:40  A1    Ms Okafor  Nour   Amal         3 min walk
+    17:45-17:55  A2    Mr Bell    Nour   Amal
+    Needs another day: Dr Sato, for Sami
+
+    Spring
+    Family slip: Novak
+    ==================
+    No meetings are booked.
+    Needs another day: Ms Okafor, for Petra
+
+    Spring
+    Door list: Ms Okafor, A1
+    ========================
+    Time         Child  Family  Interpreter
+    17:30-17:40  Nour   Haddad  Amal
+
+    Spring
+    Door list: Mr Bell, A2
+    ======================
+    Time         Child  Family  Interpreter
+    17:45-17:55  Nour   Haddad  Amal
+
+    Spring
+    Door list: Dr Sato, Lab
+    =======================
+    No meetings are booked.
+
+    Spring
+    Interpreter schedule: Amal
+    ==========================
+    Time         Room  Teacher    Family  Child  Language  Then
+    17:30-17:40  A1    Ms Okafor  Haddad  Nour   Arabic    3 min walk
+    17:45-17:55  A2    Mr Bell    Haddad  Nour   Arabic
+
+    """
+  with_tool(() => {
+    expect run_command("-", input: arriving_early(10) + people) == CommandResult { stdout: printed }
+  })
+}
+
+test "with --keep, the arrival follows the first meeting as it now stands" with scenarios {
+  people = """
+    teacher: Ms Okafor
+      room: A1
+      free: 17:00-19:00
+    teacher: Mr Bell
+      room: A2
+      free: 17:00-19:00
+    family: Novak
+      Jan sees: Mr Bell
+    family: Nguyen
+      Linh sees: Ms Okafor
+    """
+  sent = [
+    "bookings: Spring",
+    "17:30-17:40, Novak, Petra, Ms Okafor, A1",
+    "17:43-17:53, Novak, Jan, Mr Bell, A2",
+    "18:00-18:10, Nguyen, Linh, Ms Okafor, A1",
+  ]
+  printed = """
+    Spring
+    Summary
+    =======
+    Requests booked: 2 of 2
+    Families coming: 2 of 2
+
+    Spring
+    Requests that need another day
+    ==============================
+    None.
+
+    Spring
+    Changes
+    =======
+    Family  Child  Teacher    Was             Now
+    Novak   Petra  Ms Okafor  17:30-17:40 A1  -
+
+    Spring
+    Family slip: Novak
+    ==================
+    Please arrive at 17:28.
+    Time         Room  Teacher  Child
+    17:43-17:53  A2    Mr Bell  Jan
+
+    Spring
+    Door list: Ms Okafor, A1
+    ========================
+    Time         Child  Family
+    18:00-18:10  Linh   Nguyen
+
+    """
+  with_tool(() => {
+    expect run_keeping(sent, "--changed", arriving_early(15) + people)
+      == CommandResult { stdout: printed }
+  })
+}
+
+test "a second arrive early line is refused" with scenarios {
+  lines = """
+    arrive early: 10
+    teacher: Ms Okafor
+      room: A1
+      free: 17:30-17:40
+    family: Novak
+      Petra sees: Ms Okafor
+    """
+  with_tool(() => {
+    expect run_command("-", input: arriving_early(15) + lines) == CommandResult {
+      exit_code: 1,
+      stderr: "-: line 6: \"arrive early\" was already given on line 5\n",
+    }
+  })
+}

@@ -1,8 +1,10 @@
 // The sheets that the office prints. Each is a text that ends with a newline.
 
 import unicode
+import ./arrival
 import ./bookings { Line }
 import ./changes { Change, Owners }
+import ./clock
 import ./evening { Appointment, Evening, FamilyId, InterpreterId, TeacherId }
 import ./reasons
 import ./schedule { Schedule }
@@ -65,8 +67,12 @@ fn meetings_where(schedule: Schedule, is_wanted: fn(Appointment) -> Bool) -> Lis
 fn family_slip(schedule: Schedule, family: FamilyId) -> Text {
   evening = schedule.evening
   meetings = meetings_where(schedule, meeting => meeting.family == family)
-  var body =
-    meetings_table(evening, [:time, :room, :teacher, :child, :interpreter, :walk], meetings)
+  var body = ""
+  if arrival.time_for(schedule, family) is some(time) {
+    body += "Please arrive at {clock.time_text(time)}.\n"
+  }
+
+  body += meetings_table(evening, [:time, :room, :teacher, :child, :interpreter, :walk], meetings)
   for id in schedule.unmet {
     request = evening.requests[id]
     if request.family == family {

@@ -891,3 +891,27 @@ test "a second arrive early line is refused" with scenarios {
     }
   })
 }
+
+test "a late request holds back a separate household's arrival, which isn't a change"
+    with scenarios {
+  people = """
+    teacher: Ms Okafor
+      room: A1
+    family: Jo
+      free: 17:45-17:55
+      Ana sees: Ms Okafor
+    family: Sam
+      apart from: Jo
+      Ana sees: Ms Okafor
+    """
+  evening = arriving_early(15) + people
+  sent = ["bookings: Spring", "18:00-18:10, Sam, Ana, Ms Okafor, A1"]
+  with_tool(() => {
+    slips = run_keeping(sent, "--only slips", evening).stdout
+    expect slips.lines().filter(line => line.starts_with("Please"))
+      == ["Please arrive at 17:45.", "Please arrive at 18:00."]
+
+    reprints = run_keeping(sent, "--changed", evening).stdout
+    expect reprints.lines().filter(line => line.starts_with("Family slip")) == ["Family slip: Jo"]
+  })
+}

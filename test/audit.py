@@ -15,7 +15,7 @@ from fractions import Fraction
 from school import spans_text
 
 Meeting = namedtuple("Meeting", "start end room teacher family child interpreter")
-Report = namedtuple("Report", "meetings reasons waits")
+Report = namedtuple("Report", "meetings reasons waits arrival_limits")
 
 SLIP_COLUMNS = ["Time", "Room", "Teacher", "Child", "Interpreter", "Then"]
 DOOR_COLUMNS = ["Time", "Child", "Family", "Interpreter"]
@@ -53,6 +53,13 @@ def read_sheets(school, printed, has_changes=False):
     ]
     assert all(title == "Test" and set(rule) == {"="} for title, _, rule, *_ in sheets)
     return {heading: body for _, heading, _, *body in sheets}
+
+
+def read_arrival(lines):
+    """Takes the slip's arrival time, if it has one, out of `lines`."""
+    if match := re.fullmatch(r"Please arrive at (\d\d):([0-5]\d)\.", lines[0]):
+        lines.pop(0)
+        return int(match[1]) * 60 + int(match[2])
 
 
 def read_slip(family, lines):
@@ -202,6 +209,31 @@ def check_unmet_list(bookings, lines, unmet):
     return [row["Why"] for row in rows]
 
 
+def check_arrival(bookings, name, arrival):
+    """Steps back from the first meeting a minute at a time, and returns what stopped it."""
+    school, visit = bookings.school, bookings.diaries[name]
+    if school.arrive_early is None or not visit:
+        assert arrival is None, name
+        return "no arrival time"
+
+    def limit_at(minute):
+        if minute < visit[0].start - school.arrive_early:
+            return "an arrival as early as was asked"
+        if minute < school.opens:
+            return "an arrival at the opening"
+        if not any(a <= minute < b for a, b in school.families[name].free):
+            return "an arrival as the family becomes free"
+        theirs = [m for other in bookings.apart[name] for m in bookings.diaries[other]]
+        if any(m.start <= minute < m.end + school.separation for m in theirs):
+            return "an arrival once a separate household has left"
+
+    expected = visit[0].start
+    while not (limit := limit_at(expected - 1)):
+        expected -= 1
+    assert arrival == expected, (name, arrival, expected)
+    return limit
+
+
 def check_summary(school, lines, booked, asked, waits):
     assert lines[:2] == [
         f"Requests booked: {booked} of {asked}",
@@ -221,8 +253,9 @@ def audit(school, printed, kept=None):
     """`kept` has the meetings that a run with --keep had to keep."""
     sheets = read_sheets(school, printed, has_changes=kept is not None)
     kept = set(kept or [])
-    meetings, unmet = [], []
+    meetings, unmet, arrivals = [], [], {}
     for name in school.families:
+        arrivals[name] = read_arrival(sheets[f"Family slip: {name}"])
         on_slip, left_over = read_slip(name, sheets[f"Family slip: {name}"])
         meetings += on_slip
         unmet += left_over
@@ -248,7 +281,8 @@ def audit(school, printed, kept=None):
     for name in school.interpreters:
         check_table(school, sheets[f"Interpreter schedule: {name}"], INTERPRETER_COLUMNS, diaries[name])
     check_summary(school, sheets["Summary"], len(meetings), len(asked), waits)
-    return Report(meetings, reasons, list(waits.values()))
+    arrival_limits = [check_arrival(bookings, name, arrival) for name, arrival in arrivals.items()]
+    return Report(meetings, reasons, list(waits.values()), arrival_limits)
 
 
 def print_sheets(file, *options):

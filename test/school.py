@@ -25,6 +25,7 @@ class School:
     walking: int
     separation: int
     step: int = 1
+    arrive_early: int = None
     walks: list = field(default_factory=list)
     teachers: dict = field(default_factory=dict)
     interpreters: dict = field(default_factory=dict)
@@ -65,6 +66,7 @@ class School:
             fields = [("hours", spans_text([(self.opens, self.closes)]))]
             fields += [("minutes", self.minutes), ("walking", self.walking)]
             fields += unless_usual("step", self.step, 1) + unless_usual("separation", self.separation, 5)
+            fields += [] if self.arrive_early is None else [("arrive early", self.arrive_early)]
             return section("evening", "Test", fields)
 
         def teacher(name, t):

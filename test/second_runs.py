@@ -6,6 +6,7 @@ A list is a dict from (family, child, teacher) to a Meeting, or to None for an u
 """
 import copy
 import random
+import re
 import time
 from collections import Counter
 
@@ -168,9 +169,15 @@ def try_small_school(rng):
     def walks_and_languages(s):
         return s.walks, [s.families[name].language for name in before.families if name in school.families]
 
+    def as_promised(sheet):
+        """A separate household can change an arrival time, and that alone isn't reported."""
+        is_apart = any(Bookings(s, []).apart[owner(sheet)] for s in [before, school])
+        return re.sub(r"Please arrive at .*\n", "", sheet) if is_apart else sheet
+
     # The harm: someone holds a sheet that's out of date, and gets no new one.
     if sent is handed_out and walks_and_languages(school) == walks_and_languages(before):
-        assert all(s in first_sheets.split("\f") for s in left_out if "No meetings" not in s), left_out
+        held = [as_promised(s) for s in first_sheets.split("\f")]
+        assert all(as_promised(s) in held for s in left_out if "No meetings" not in s), left_out
     assert not (changed and sent is handed_out and school == before), changed
     return {
         "no changes": not changed,

@@ -51,6 +51,7 @@ def draw_school(rng):
         ]
         language = rng.choice(LANGUAGES) if rng.random() < 0.4 else None
         school.families[name] = Family(language, draw_free(rng, school), apart_from, requests)
+    school.arrive_early = rng.choice([None, None, None, 0, 4, 15, 1440])
     return school
 
 
@@ -80,12 +81,13 @@ if __name__ == "__main__":
         school = draw_school(rng)
         file, rounds = school.text(rng), rng.choice(["0", "1", "20"])
         try:
-            meetings, reasons, _ = audit(school, print_sheets(file, "--rounds", rounds))
+            meetings, reasons, _, arrival_limits = audit(school, print_sheets(file, "--rounds", rounds))
         except Exception:
             print(f"With --rounds {rounds}, this fails:\n{file}")
             raise
-        seen.update({**features(school, meetings), **dict.fromkeys(reasons, True)})
+        seen.update({**features(school, meetings), **dict.fromkeys(reasons + arrival_limits, True)})
 
-    # Four features and seven reasons. If the draws stopped reaching one, it would go unchecked.
+    # Four features, seven reasons and five kinds of arrival. If the draws stopped reaching one, it
+    # would go unchecked.
     print(*(f"{count} evenings: {what}" for what, count in seen.items()), sep="\n")
-    assert len(seen) == 4 + 7 and min(seen.values()) >= 20
+    assert len(seen) == 4 + 7 + 5 and min(seen.values()) >= 20

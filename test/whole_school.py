@@ -12,7 +12,7 @@ LANGUAGES = ["Arabic", "Polish", "Somali", "Urdu"]
 
 def whole_school(families, teachers, interpreters, subjects=(1, 3)):
     rng = random.Random(1)
-    school = School(OPENS, CLOSES, minutes=10, walking=4, separation=10)
+    school = School(OPENS, CLOSES, minutes=10, walking=4, separation=10, arrive_early=15)
     all_evening = [(OPENS, CLOSES)]
     for n in range(teachers):
         pause = OPENS + 60 + 10 * rng.randrange(10)
@@ -57,7 +57,7 @@ def run(school, *options):
     started = time.monotonic()
     printed = print_sheets(school.text(random.Random(1)), *options)
     seconds = time.monotonic() - started
-    _, reasons, waits = audit(school, printed)
+    _, reasons, waits, _ = audit(school, printed)
     print(
         f"{len(school.families)} families {' '.join(options)}: {len(reasons)} unmet, longest wait "
         f"{max(waits)}, average {sum(waits) / len(waits):.1f}, in {seconds:.1f} s"

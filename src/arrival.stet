@@ -1,18 +1,31 @@
 // When each family is asked to come, so that it can sign in and find its first room.
 
 import ./clock { Time }
-import ./evening { FamilyId }
+import ./evening { Appointment, FamilyId }
+import ./rules
 import ./schedule { Schedule }
 
 // Returns none if the evening has no "arrive early" line, or the family has no meeting.
 pub fn time_for(schedule: Schedule, family: FamilyId) -> Time? {
+  claim (result is not none)
+    == (schedule.evening.arrive_early is not none
+      and rules.is_coming(schedule.appointments, family))
+  claim if result is some(time) { can_arrive_at(schedule, family, time) }
+
+  // The reader is proved to leave a gap between any two free spans.
+  claim if result is some(time) and clock.is_spaced(schedule.evening.families[family].free) {
+    every earlier in 0..time { not can_arrive_at(schedule, family, earlier) }
+  }
+
   early = try schedule.evening.arrive_early
   visit = schedule.appointments.filter(meeting => meeting.family == family)
   first = try visit.min_by(meeting => meeting.time.start)
 
   // Free times have been joined, and cut to the evening's hours.
-  free = schedule.evening.families[family].free.first_where(span => span.covers(first.time))
+  spans = schedule.evening.families[family].free
+  free = spans.first_where(span => span.covers(first.time))
     else panic("a family is free for its meetings")
+  prove if clock.is_spaced(spans) { not clock.includes(spans, free.start - 1) }
 
   earliest = max(free.start, others_gone_by(schedule, family, first.time.start))
   max(first.time.start - early, earliest)
@@ -21,16 +34,111 @@ pub fn time_for(schedule: Schedule, family: FamilyId) -> Time? {
 // When the households that attend separately from this one, and come before its first meeting, have
 // all finished with the separation to spare. If there are none, it's the start of the day.
 fn others_gone_by(schedule: Schedule, family: FamilyId, first_start: Time) -> Int {
+  claim every time: Size {
+    (result <= time) == have_others_gone(schedule, family, first_start, time)
+  }
+
+  others = households_apart_from(schedule, family)
   var gone = 0
-  for (asker, named) in schedule.evening.separate {
-    if family != asker and family != named { continue }
-    other = if family == asker { named } else { asker }
-    for meeting in schedule.appointments {
-      if meeting.family == other and meeting.time.start < first_start {
-        gone = max(gone, meeting.time.end + schedule.evening.separation)
+  for at, meeting in schedule.appointments {
+    invariant every time: Size {
+      (gone <= time) == every done in schedule.appointments[..at] {
+        if others.has(done.family) and done.time.start < first_start {
+          done.time.end + schedule.evening.separation <= time
+        }
       }
+    }
+
+    if others.has(meeting.family) and meeting.time.start < first_start {
+      gone = max(gone, meeting.time.end + schedule.evening.separation)
     }
   }
 
   gone
+}
+
+fn households_apart_from(schedule: Schedule, family: FamilyId) -> List<FamilyId> {
+  claim every other: FamilyId {
+    result.has(other) == attend_separately(schedule, family, other)
+  }
+
+  pairs = schedule.evening.separate
+  var others = List<FamilyId>()
+  for at, (asker, named) in pairs {
+    invariant every other: FamilyId {
+      others.has(other) == (pairs[..at].has((family, other)) or pairs[..at].has((other, family)))
+    }
+
+    if asker == family { others.push(named) }
+    if named == family { others.push(asker) }
+  }
+
+  others
+}
+
+spec fn attend_separately(schedule: Schedule, one: FamilyId, other: FamilyId) -> Bool {
+  schedule.evening.separate.has((one, other)) or schedule.evening.separate.has((other, one))
+}
+
+spec fn have_others_gone(
+  schedule: Schedule,
+  family: FamilyId,
+  first_start: Int,
+  time: Int,
+) -> Bool {
+  every meeting in schedule.appointments {
+    if attend_separately(schedule, family, meeting.family) and meeting.time.start < first_start {
+      meeting.time.end + schedule.evening.separation <= time
+    }
+  }
+}
+
+spec fn is_first_meeting(schedule: Schedule, family: FamilyId, first: Appointment) -> Bool {
+  first.family == family and every meeting in schedule.appointments {
+    if meeting.family == family { first.time.start <= meeting.time.start }
+  }
+}
+
+// The family would be in time, no earlier than the office wants, free from then until its first
+// meeting, and clear of any household that it's apart from.
+spec fn can_arrive_at(schedule: Schedule, family: FamilyId, time: Int) -> Bool {
+  schedule.evening.arrive_early is some(early)
+    and schedule.evening.families.get(Int(family)) is some(household)
+    and any first in schedule.appointments {
+      is_first_meeting(schedule, family, first)
+        and first.time.start - early <= time <= first.time.start
+        and (every minute in time..=first.time.start { clock.includes(household.free, minute) })
+        and have_others_gone(schedule, family, first.time.start, time)
+    }
+}
+
+// The harms that an arrival time must never do.
+
+pub proof fn nobody_comes_late_or_while_busy(schedule: Schedule, family: FamilyId) {
+  claim if time_for(schedule, family) is some(time) {
+    clock.includes(schedule.evening.families[family].free, time)
+      and every meeting in schedule.appointments {
+        if meeting.family == family { time <= meeting.time.start }
+      }
+  }
+}
+
+// A family that comes when it's asked to is there from then until its last meeting ends.
+spec fn is_there(schedule: Schedule, family: FamilyId, arrival: Int, minute: Int) -> Bool {
+  arrival <= minute and any meeting in schedule.appointments {
+    meeting.family == family and minute < meeting.time.end
+  }
+}
+
+pub proof fn arriving_early_brings_no_separate_households_together(
+  schedule: Schedule,
+  one: FamilyId,
+  other: FamilyId,
+  minute: Int,
+) {
+  require schedule.evening.separate.has((one, other))
+
+  claim if time_for(schedule, one) is some(ours) and time_for(schedule, other) is some(theirs) {
+    not (is_there(schedule, one, ours, minute) and is_there(schedule, other, theirs, minute))
+  }
 }

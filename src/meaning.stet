@@ -104,6 +104,11 @@ pub spec fn gives_settings(section: Section, evening: Evening) -> Bool {
     and clock.parse_span(hours.value) == evening.hours
     and gives_minutes(section, "step", 1, evening.step)
     and gives_minutes(section, "separation", 5, evening.separation)
+    and if line(section, "arrive early") is some(field) {
+      evening.arrive_early is some(minutes) and is_minutes(field, minutes)
+    } else {
+      evening.arrive_early is none
+    }
 }
 
 // Rooms, languages and people are told apart by their positions, so none can be listed twice.

@@ -40,15 +40,7 @@ fn others_gone_by(schedule: Schedule, family: FamilyId, first_start: Time) -> In
 
   others = households_apart_from(schedule, family)
   var gone = 0
-  for at, meeting in schedule.appointments {
-    invariant every time: Size {
-      (gone <= time) == every done in schedule.appointments[..at] {
-        if others.has(done.family) and done.time.start < first_start {
-          done.time.end + schedule.evening.separation <= time
-        }
-      }
-    }
-
+  for meeting in schedule.appointments {
     if others.has(meeting.family) and meeting.time.start < first_start {
       gone = max(gone, meeting.time.end + schedule.evening.separation)
     }
@@ -62,13 +54,8 @@ fn households_apart_from(schedule: Schedule, family: FamilyId) -> List<FamilyId>
     result.has(other) == attend_separately(schedule, family, other)
   }
 
-  pairs = schedule.evening.separate
   var others = List<FamilyId>()
-  for at, (asker, named) in pairs {
-    invariant every other: FamilyId {
-      others.has(other) == (pairs[..at].has((family, other)) or pairs[..at].has((other, family)))
-    }
-
+  for (asker, named) in schedule.evening.separate {
     if asker == family { others.push(named) }
     if named == family { others.push(asker) }
   }

@@ -6,6 +6,10 @@
   15 minutes early is 17:00. That breaks rule 3, so for now Sam is asked for 17:15, once Jo has
   finished and the separation has passed. No meeting moves, so Sam may have no time to sign in. The
   alternative is to book such households further apart, which could leave more requests unmet.
+- **Should `--changed` also print the slip of a household that's apart from one named in Changes?** A
+  new or moved meeting for Jo can make Sam's arrival later, and Sam's old slip could then bring them
+  together. For now it doesn't, since the owner has said that a changed arrival time alone isn't
+  reported. README.md tells the office to reprint both.
 
 ## Rules that must always hold
 1. No family, teacher or interpreter is ever expected in two meetings at once.

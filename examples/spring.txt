@@ -6,6 +6,7 @@ evening: Hillside School parent evening, 18 March
   walking: 3
   step: 1
   separation: 10
+  arrive early: 15
 
 walk: 1
   from: A1, A2, A3

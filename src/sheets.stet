@@ -63,7 +63,7 @@ fn meetings_where(schedule: Schedule, is_wanted: fn(Appointment) -> Bool) -> Lis
   schedule.appointments.filter(is_wanted).sorted_by(meeting => meeting.time.start)
 }
 
-// A slip goes home, so it says nothing about any other household.
+// A slip goes home, so it never names another household.
 fn family_slip(schedule: Schedule, family: FamilyId) -> Text {
   evening = schedule.evening
   meetings = meetings_where(schedule, meeting => meeting.family == family)

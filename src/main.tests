@@ -892,7 +892,7 @@ test "a second arrive early line is refused" with scenarios {
   })
 }
 
-test "a late request holds back a separate household's arrival, which isn't a change"
+test "a late request holds back a separate household's arrival, so both get a new slip"
     with scenarios {
   people = """
     teacher: Ms Okafor
@@ -912,6 +912,139 @@ test "a late request holds back a separate household's arrival, which isn't a ch
       == ["Please arrive at 17:45.", "Please arrive at 18:00."]
 
     reprints = run_keeping(sent, "--changed", evening).stdout
-    expect reprints.lines().filter(line => line.starts_with("Family slip")) == ["Family slip: Jo"]
+    expect reprints.lines().filter(line => line.starts_with("Family slip"))
+      == ["Family slip: Jo", "Family slip: Sam"]
+  })
+}
+
+test "a held-back arrival gets its slip printed, but no row and no other sheet" with scenarios {
+  people = """
+    teacher: Ms Okafor
+      room: A1
+    teacher: Mr Bell
+      room: A2
+      free: 17:45-17:55
+    family: Jo
+      Ana sees: Ms Okafor, Mr Bell
+    family: Sam
+      apart from: Jo
+      Ana sees: Ms Okafor
+    """
+  sent = [
+    "bookings: Spring",
+    "17:30-17:40, Jo, Ana, Ms Okafor, A1",
+    "18:00-18:10, Sam, Ana, Ms Okafor, A1",
+  ]
+  printed = """
+    Spring
+    Summary
+    =======
+    Requests booked: 3 of 3
+    Families coming: 2 of 2
+    Average wait, with walking: 2.5 min
+    Longest wait, with walking: 5 min (Jo)
+
+    Spring
+    Requests that need another day
+    ==============================
+    None.
+
+    Spring
+    Changes
+    =======
+    Family  Child  Teacher  Was  Now
+    Jo      Ana    Mr Bell  -    17:45-17:55 A2
+
+    Spring
+    Family slip: Jo
+    ===============
+    Please arrive at 17:15.
+    Time         Room  Teacher    Child  Then
+    17:30-17:40  A1    Ms Okafor  Ana    3 min walk
+    17:45-17:55  A2    Mr Bell    Ana
+
+    Spring
+    Family slip: Sam
+    ================
+    Please arrive at 18:00.
+    Time         Room  Teacher    Child
+    18:00-18:10  A1    Ms Okafor  Ana
+
+    Spring
+    Door list: Mr Bell, A2
+    ======================
+    Time         Child  Family
+    17:45-17:55  Ana    Jo
+
+    """
+  with_tool(() => {
+    expect run_keeping(sent, "--changed", arriving_early(15) + people)
+      == CommandResult { stdout: printed }
+  })
+}
+
+// Kim has left just in time for Lee, and Pat just as Max becomes free, so only Sam is held back.
+test "a meeting that's moved by hand gets a new slip for the household that it holds back"
+    with scenarios {
+  people = """
+    teacher: Ms Okafor
+      room: A1
+    teacher: Mr Bell
+      room: A2
+    family: Jo
+      apart from: Sam
+      Ana sees: Ms Okafor
+    family: Sam
+      Ana sees: Ms Okafor
+    family: Kim
+      Bo sees: Mr Bell
+    family: Lee
+      apart from: Kim
+      Bo sees: Mr Bell
+    family: Pat
+      Cy sees: Mr Bell
+    family: Max
+      apart from: Pat
+      free: 18:00-19:00
+      Cy sees: Mr Bell
+    """
+  sent = [
+    "bookings: Spring",
+    "# Jo was moved by hand from 17:00",
+    "17:01-17:11, Jo, Ana, Ms Okafor, A1",
+    "17:30-17:40, Sam, Ana, Ms Okafor, A1",
+    "17:00-17:10, Kim, Bo, Mr Bell, A2",
+    "17:30-17:40, Lee, Bo, Mr Bell, A2",
+    "17:45-17:55, Pat, Cy, Mr Bell, A2",
+    "18:05-18:15, Max, Cy, Mr Bell, A2",
+  ]
+  printed = """
+    Spring
+    Summary
+    =======
+    Requests booked: 6 of 6
+    Families coming: 6 of 6
+
+    Spring
+    Requests that need another day
+    ==============================
+    None.
+
+    Spring
+    Changes
+    =======
+    None.
+
+    Spring
+    Family slip: Sam
+    ================
+    Please arrive at 17:16.
+    Time         Room  Teacher    Child
+    17:30-17:40  A1    Ms Okafor  Ana
+
+    """
+  with_tool(() => {
+    expect run_keeping(sent, "--changed", arriving_early(15) + people)
+      == CommandResult { stdout: printed }
   })
 }

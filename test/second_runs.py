@@ -6,11 +6,10 @@ A list is a dict from (family, child, teacher) to a Meeting, or to None for an u
 """
 import copy
 import random
-import re
 import time
 from collections import Counter
 
-from audit import Bookings, audit, is_free, print_sheets, read_sheets, table_rows
+from audit import Bookings, audit, is_free, print_sheets, read_arrival, read_sheets, read_slip, table_rows
 from school import Family, spans_text
 from small_schools import LANGUAGES, MIDNIGHT, draw_free, draw_school
 from whole_school import awkward_school, whole_school
@@ -84,7 +83,7 @@ def owner(sheet):
 
 
 def audit_second_run(school, file, sent, rounds):
-    """Returns the kept meetings, the requests that changed, and the sheets that weren't printed again."""
+    """Returns the kept meetings, the requests that changed, all the sheets, and those that --changed left out."""
     with open("sent.txt", "w", encoding="utf-8") as saved:
         saved.write(list_text(sent))
     options = ["--keep", "sent.txt", "--rounds", rounds]
@@ -103,7 +102,7 @@ def audit_second_run(school, file, sent, rounds):
 
     owners, sheets = owners_of(changed, sent, now) | {""}, printed.split("\f")
     assert print_sheets(file, *options, "--changed").split("\f") == [s for s in sheets if owner(s) in owners]
-    return kept, changed, [s for s in sheets if owner(s) not in owners]
+    return kept, changed, sheets, [s for s in sheets if owner(s) not in owners]
 
 
 def edit_school(rng, school):
@@ -114,7 +113,7 @@ def edit_school(rng, school):
     def change(people, name, **details):
         people[name] = people[name]._replace(**details)
 
-    edit = rng.randrange(8)
+    edit = rng.randrange(9)
     if edit == 0 and len(school.families) > 1:
         del school.families[family]
         for other, f in school.families.items():
@@ -138,6 +137,8 @@ def edit_school(rng, school):
     elif edit == 7:
         others = [other for other in school.families if other != family]
         change(school.families, family, apart_from=rng.sample(others, min(1, len(others))))
+    elif edit == 8:
+        school.separation = rng.randrange(20)
 
 
 def edit_list(rng, school, sent):
@@ -154,6 +155,33 @@ def edit_list(rng, school, sent):
     return dict(lines)
 
 
+def cut_arrival(sheet):
+    """Returns its arrival time, if it has one, and all its other lines."""
+    lines = sheet.splitlines()
+    body = lines[3:]
+    return read_arrival(body), lines[:3] + body
+
+
+def check_is_up_to_date(before, at_home, sheet):
+    """A household that was apart from another may have been asked to come later than it now needs to."""
+    if at_home != sheet:
+        (promised, old_lines), (needed, lines) = cut_arrival(at_home), cut_arrival(sheet)
+        assert old_lines == lines and Bookings(before, []).apart[owner(sheet)] and promised > needed, (at_home, sheet)
+
+
+def check_nobody_meets(school, in_hand):
+    """Each family is there from when its slip says, until the separation after its last meeting has passed."""
+    stays = {}
+    for name in school.families:
+        arrival, lines = cut_arrival(in_hand[name])
+        meetings, _ = read_slip(name, lines[3:])
+        comes = arrival if arrival is not None else min((m.start for m in meetings), default=0)
+        stays[name] = {minute for m in meetings for minute in range(comes, m.end + school.separation)}
+    for name, family in school.families.items():
+        for other in family.apart_from:
+            assert not stays[name] & stays[other], (in_hand[name], in_hand[other])
+
+
 def try_small_school(rng):
     """Returns what it put to the test."""
     before = draw_school(rng)
@@ -164,20 +192,24 @@ def try_small_school(rng):
         edit_school(rng, school)
     if rng.random() < 0.5:
         sent = edit_list(rng, school, sent)
-    kept, changed, left_out = audit_second_run(school, school.text(rng), sent, rng.choice(["0", "1", "20"]))
+    kept, changed, sheets, left_out = audit_second_run(school, school.text(rng), sent, rng.choice(["0", "1", "20"]))
 
     def walks_and_languages(s):
         return s.walks, [s.families[name].language for name in before.families if name in school.families]
 
-    def as_promised(sheet):
-        """A separate household can change an arrival time, and that alone isn't reported."""
-        is_apart = any(Bookings(s, []).apart[owner(sheet)] for s in [before, school])
-        return re.sub(r"Please arrive at .*\n", "", sheet) if is_apart else sheet
-
     # The harm: someone holds a sheet that's out of date, and gets no new one.
+    at_home = {owner(s): s for s in first_sheets.split("\f")}
     if sent is handed_out and walks_and_languages(school) == walks_and_languages(before):
-        held = [as_promised(s) for s in first_sheets.split("\f")]
-        assert all(as_promised(s) in held for s in left_out if "No meetings" not in s), left_out
+        for sheet in left_out:
+            if "No meetings" not in sheet:
+                check_is_up_to_date(before, at_home[owner(sheet)], sheet)
+
+    # The worst harm: old and new slips bring separate households together. As README.md says, the
+    # office reprints the slip of a family whose own lines it has edited by hand.
+    by_hand = {request[0] for request in handed_out if sent.get(request) != handed_out[request]}
+    in_hand = {owner(s): at_home[owner(s)] if s in left_out and owner(s) not in by_hand else s for s in sheets}
+    check_nobody_meets(school, in_hand)
+
     assert not (changed and sent is handed_out and school == before), changed
     return {
         "no changes": not changed,
@@ -193,7 +225,7 @@ def cancel_in_whole_school(school, rounds):
     sent = list_of(school, audit(school, first_sheets).meetings)
     gone, _ = school.families.popitem()
     started = time.monotonic()
-    _, changed, _ = audit_second_run(school, school.text(random.Random(2)), sent, rounds)
+    _, changed, _, _ = audit_second_run(school, school.text(random.Random(2)), sent, rounds)
     print(f"{len(school.families)} families: {len(changed)} changes, audited in {time.monotonic() - started:.1f} s")
     assert changed and all(request[0] == gone or not sent[request] for request in changed), changed
 

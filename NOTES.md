@@ -1,15 +1,11 @@
 # Notes
 
 ## Open questions
-- **May a household be asked to arrive while one that it's apart from is still at school?** The rule
-  for `arrive early` would do that: if Jo's last meeting ends at 17:10 and Sam's first is at 17:15,
-  15 minutes early is 17:00. That breaks rule 3, so for now Sam is asked for 17:15, once Jo has
-  finished and the separation has passed. No meeting moves, so Sam may have no time to sign in. The
-  alternative is to book such households further apart, which could leave more requests unmet.
-- **Should `--changed` also print the slip of a household that's apart from one named in Changes?** A
-  new or moved meeting for Jo can make Sam's arrival later, and Sam's old slip could then bring them
-  together. For now it doesn't, since the owner has said that a changed arrival time alone isn't
-  reported. README.md tells the office to reprint both.
+- **Should the list record what each slip said?** Rule 13 relies on the office in two cases, since
+  `--changed` can't see an old slip. If Jo's meeting is moved by hand, Jo's own slip isn't printed,
+  and its old time may now be Sam's. If Sam's `free` now starts later, Sam's arrival is later without
+  being held back, and the old one may now fall in Jo's visit. Editing `hours` or `arrive early` can do
+  the same. For now, README.md tells the office to reprint those slips.
 
 ## Rules that must always hold
 1. No family, teacher or interpreter is ever expected in two meetings at once.
@@ -29,7 +25,9 @@
 10. Every meeting that's added, altered or lost appears in Changes.
 11. A slip never asks a family to arrive after its first meeting has begun, or when it isn't free.
 12. `arrive early` only adds a line to slips. Without it, no sheet gives an arrival time.
-13. All of these hold whatever the list says.
+13. If every slip that `--changed` prints is handed out, a new or moved meeting for one household never
+    brings it together with one that it's apart from.
+14. All of these hold whatever the list says.
 
 ## Other rules
 - A family's wait is all the time between its first and last meetings that isn't spent in one,

@@ -17,18 +17,33 @@ pub fn time_for(schedule: Schedule, family: FamilyId) -> Time? {
     every earlier in 0..time { not can_arrive_at(schedule, family, earlier) }
   }
 
-  early = try schedule.evening.arrive_early
+  first = try first_meeting(schedule, family)
+  max(try time_if_alone(schedule, first), others_gone_by(schedule, family, first.time.start))
+}
+
+// Whether the family is asked to come later than it would be if it were apart from nobody.
+pub fn is_held_back(schedule: Schedule, family: FamilyId) -> Bool {
+  first = first_meeting(schedule, family) else return false
+  alone = time_if_alone(schedule, first) else return false
+  others_gone_by(schedule, family, first.time.start) > alone
+}
+
+fn first_meeting(schedule: Schedule, family: FamilyId) -> Appointment? {
   visit = schedule.appointments.filter(meeting => meeting.family == family)
-  first = try visit.min_by(meeting => meeting.time.start)
+  visit.min_by(meeting => meeting.time.start)
+}
+
+// When a family that's apart from nobody would be asked to come for this first meeting.
+fn time_if_alone(schedule: Schedule, first: Appointment) -> Time? {
+  early = try schedule.evening.arrive_early
 
   // Free times have been joined, and cut to the evening's hours.
-  spans = schedule.evening.families[family].free
+  spans = schedule.evening.families[first.family].free
   free = spans.first_where(span => span.covers(first.time))
     else panic("a family is free for its meetings")
   prove if clock.is_spaced(spans) { not clock.includes(spans, free.start - 1) }
 
-  earliest = max(free.start, others_gone_by(schedule, family, first.time.start))
-  max(first.time.start - early, earliest)
+  max(first.time.start - early, free.start)
 }
 
 // When the households that attend separately from this one, and come before its first meeting, have

@@ -1,7 +1,8 @@
 // How a schedule differs from the list that the office has handed out slips for.
 
+import ./arrival
 import ./bookings { Line, Meeting, Names }
-import ./evening { Appointment, Evening, RequestId }
+import ./evening { Appointment, Evening, FamilyId, RequestId }
 import ./promises
 import ./schedule { Schedule }
 import ./spelling
@@ -121,13 +122,20 @@ pub fn Owners.has_staff(self, name: Str) -> Bool {
   staff.has(spelling.name_key(name))
 }
 
-pub fn named_in(changes: [Change]) -> Owners {
+// Everyone who is named in the changes, and each family whose arrival is held back. The list
+// doesn't record arrivals, so that family's slip at home may be too early even if nothing has
+// changed.
+pub fn to_reprint(changes: [Change], schedule: Schedule) -> Owners {
   var families = Set<Text>(), staff = Set<Text>()
   for change in changes {
     _ = families.add(spelling.name_key(change.names().family))
     _ = staff.add(spelling.name_key(change.names().teacher))
     if change.was()?.meeting?.interpreter is some(name) { _ = staff.add(spelling.name_key(name)) }
     if change.now()?.meeting?.interpreter is some(name) { _ = staff.add(spelling.name_key(name)) }
+  }
+
+  for id: FamilyId, family in schedule.evening.families {
+    if arrival.is_held_back(schedule, id) { _ = families.add(spelling.name_key(family.name)) }
   }
 
   :named(families, staff)

@@ -11,11 +11,11 @@ import ./sheets
 
 // Books a parent evening's meetings, and prints its sheets.
 data Options {
-  file: cli.FileOrDash,  // the evening's details, or - for standard input
-  keep: cli.FileOrDash?,  // a saved list of bookings, whose meetings are kept
-  changed: Bool,  // with --keep, leave out the sheets of people with no changes
-  only: Part?,  // print just one kind of sheet, or the list to save
-  pages: Bool,  // start each sheet on a new page
+  file: cli.FileOrDash,                   // the evening's details, or - for standard input
+  keep: cli.FileOrDash?,                  // a saved list of bookings, whose meetings are kept
+  changed: Bool,                          // with --keep, print only the sheets to hand out again
+  only: Part?,                            // print just one kind of sheet, or the list to save
+  pages: Bool,                            // start each sheet on a new page
   rounds: Size = planner.default_rounds,  // how long to look for improvements
 }
 
@@ -51,7 +51,7 @@ fn sheets_of(schedule: Schedule, rows: [Change], owners: Owners, part: Part) -> 
 fn printout(schedule: Schedule, sent: [Line], options: Options) -> Text {
   form_feed = "\u{C}"
   rows = if options.keep is none { [] } else { changes.since(sent, schedule) }
-  owners = if options.changed { changes.named_in(rows) } else { Owners.everyone }
+  owners = if options.changed { changes.to_reprint(rows, schedule) } else { Owners.everyone }
 
   Part.all
     .filter(part => is_printed(part, options))

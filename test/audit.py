@@ -29,6 +29,8 @@ FAMILY_BUSY = "the teacher's gaps clash with the family's other meetings"
 INTERPRETERS_BUSY = "the interpreters are booked or away whenever both can meet"
 KEPT_APART = "the only gaps would break a request to attend separately"
 
+HELD_BACK = "an arrival once a separate household has left"
+
 
 def table_rows(lines):
     """Cuts each line where the headings begin."""
@@ -225,7 +227,7 @@ def check_arrival(bookings, name, arrival):
             return "an arrival as the family becomes free"
         theirs = [m for other in bookings.apart[name] for m in bookings.diaries[other]]
         if any(m.start <= minute < m.end + school.separation for m in theirs):
-            return "an arrival once a separate household has left"
+            return HELD_BACK
 
     expected = visit[0].start
     while not (limit := limit_at(expected - 1)):

@@ -9,7 +9,7 @@ import random
 import time
 from collections import Counter
 
-from audit import Bookings, audit, is_free, print_sheets, read_arrival, read_sheets, read_slip, table_rows
+from audit import HELD_BACK, Bookings, audit, is_free, print_sheets, read_arrival, read_sheets, read_slip, table_rows
 from school import Family, spans_text
 from small_schools import LANGUAGES, MIDNIGHT, draw_free, draw_school
 from whole_school import awkward_school, whole_school
@@ -88,7 +88,8 @@ def audit_second_run(school, file, sent, rounds):
         saved.write(list_text(sent))
     options = ["--keep", "sent.txt", "--rounds", rounds]
     printed, kept = print_sheets(file, *options), meetings_to_keep(school, sent)
-    now = list_of(school, audit(school, printed, kept).meetings)
+    report = audit(school, printed, kept)
+    now = list_of(school, report.meetings)
     assert print_sheets(file, *options, "--only", "bookings") == list_text(now)
 
     changed = [request for request in now if request not in sent or sent[request] != now[request]]
@@ -100,7 +101,8 @@ def audit_second_run(school, file, sent, rounds):
         for request in changed
     ], lines
 
-    owners, sheets = owners_of(changed, sent, now) | {""}, printed.split("\f")
+    held_back = {name for name, limit in zip(school.families, report.arrival_limits) if limit == HELD_BACK}
+    owners, sheets = owners_of(changed, sent, now) | held_back | {""}, printed.split("\f")
     assert print_sheets(file, *options, "--changed").split("\f") == [s for s in sheets if owner(s) in owners]
     return kept, changed, sheets, [s for s in sheets if owner(s) not in owners]
 
@@ -213,6 +215,7 @@ def try_small_school(rng):
     assert not (changed and sent is handed_out and school == before), changed
     return {
         "no changes": not changed,
+        "a new slip with no changes": not changed and any(owner(s) and s not in left_out for s in sheets),
         "a kept start": any(m.room != sent[request_of(m)].room for m in kept),
         "another interpreter": any(m.interpreter not in ["", sent[request_of(m)].interpreter] for m in kept),
         "a meeting that isn't kept": len(kept) < sum(bool(sent.get(request)) for request in list_of(school, [])),

@@ -23,18 +23,36 @@ pub fn time_for(schedule: Schedule, family: FamilyId) -> Time? {
 
 // Whether the family is asked to come later than it would be if it were apart from nobody.
 pub fn is_held_back(schedule: Schedule, family: FamilyId) -> Bool {
+  claim if schedule.evening.families.get(Int(family)) is some(household)
+      and clock.is_spaced(household.free) {
+    result == could_come_too_soon(schedule, family)
+  }
+
   first = first_meeting(schedule, family) else return false
   alone = time_if_alone(schedule, first) else return false
   others_gone_by(schedule, family, first.time.start) > alone
 }
 
 fn first_meeting(schedule: Schedule, family: FamilyId) -> Appointment? {
+  claim (result is not none) == rules.is_coming(schedule.appointments, family)
+  claim if result is some(first) {
+    schedule.appointments.has(first) and is_first_meeting(schedule, family, first)
+  }
+
   visit = schedule.appointments.filter(meeting => meeting.family == family)
   visit.min_by(meeting => meeting.time.start)
 }
 
 // When a family that's apart from nobody would be asked to come for this first meeting.
 fn time_if_alone(schedule: Schedule, first: Appointment) -> Time? {
+  proved require schedule.appointments.has(first)
+    and is_first_meeting(schedule, first.family, first)
+  claim (result is none) == (schedule.evening.arrive_early is none)
+  claim if result is some(time) { could_arrive_alone(schedule, first.family, time) }
+  claim if result is some(time) and clock.is_spaced(schedule.evening.families[first.family].free) {
+    every earlier in 0..time { not could_arrive_alone(schedule, first.family, earlier) }
+  }
+
   early = try schedule.evening.arrive_early
 
   // Free times have been joined, and cut to the evening's hours.
@@ -101,17 +119,31 @@ spec fn is_first_meeting(schedule: Schedule, family: FamilyId, first: Appointmen
   }
 }
 
-// The family would be in time, no earlier than the office wants, free from then until its first
-// meeting, and clear of any household that it's apart from.
-spec fn can_arrive_at(schedule: Schedule, family: FamilyId, time: Int) -> Bool {
+// The family would be in time, no earlier than the office wants, and free from then until its first
+// meeting.
+pub spec fn could_arrive_alone(schedule: Schedule, family: FamilyId, time: Int) -> Bool {
   schedule.evening.arrive_early is some(early)
     and schedule.evening.families.get(Int(family)) is some(household)
     and any first in schedule.appointments {
       is_first_meeting(schedule, family, first)
         and first.time.start - early <= time <= first.time.start
-        and (every minute in time..=first.time.start { clock.includes(household.free, minute) })
-        and have_others_gone(schedule, family, first.time.start, time)
+        and every minute in time..=first.time.start { clock.includes(household.free, minute) }
     }
+}
+
+// It would also be clear of any household that it's apart from.
+spec fn can_arrive_at(schedule: Schedule, family: FamilyId, time: Int) -> Bool {
+  could_arrive_alone(schedule, family, time) and any first in schedule.appointments {
+    is_first_meeting(schedule, family, first)
+      and have_others_gone(schedule, family, first.time.start, time)
+  }
+}
+
+// A slip that took no account of other households could bring the family before one has gone.
+pub spec fn could_come_too_soon(schedule: Schedule, family: FamilyId) -> Bool {
+  any time: Size {
+    could_arrive_alone(schedule, family, time) and not can_arrive_at(schedule, family, time)
+  }
 }
 
 // The harms that an arrival time must never do.
@@ -126,7 +158,7 @@ pub proof fn nobody_comes_late_or_while_busy(schedule: Schedule, family: FamilyI
 }
 
 // A family that comes when it's asked to is there from then until its last meeting ends.
-spec fn is_there(schedule: Schedule, family: FamilyId, arrival: Int, minute: Int) -> Bool {
+pub spec fn is_there(schedule: Schedule, family: FamilyId, arrival: Int, minute: Int) -> Bool {
   arrival <= minute and any meeting in schedule.appointments {
     meeting.family == family and minute < meeting.time.end
   }

@@ -2,6 +2,7 @@
 
 import ./arrival
 import ./bookings { Line, Meeting, Names }
+import ./clock { Time }
 import ./evening { Appointment, Evening, FamilyId, RequestId }
 import ./promises
 import ./schedule { Schedule }
@@ -126,6 +127,12 @@ pub fn Owners.has_staff(self, name: Str) -> Bool {
 // doesn't record arrivals, so that family's slip at home may be too early even if nothing has
 // changed.
 pub fn to_reprint(changes: [Change], schedule: Schedule) -> Owners {
+  claim every id: FamilyId, family in schedule.evening.families {
+    if clock.is_spaced(family.free) and arrival.could_come_too_soon(schedule, id) {
+      result.has_family(family.name)
+    }
+  }
+
   var families = Set<Text>(), staff = Set<Text>()
   for change in changes {
     _ = families.add(spelling.name_key(change.names().family))
@@ -139,4 +146,33 @@ pub fn to_reprint(changes: [Change], schedule: Schedule) -> Owners {
   }
 
   :named(families, staff)
+}
+
+// The harm that leaving a slip out must never do. A family that gets a new slip comes when that
+// says. Any other holds one from a run in which it had the same meetings, but anyone could have had
+// others.
+pub proof fn old_slips_bring_no_separate_households_together(
+  changes: [Change],
+  schedule: Schedule,
+  one: FamilyId,
+  other: FamilyId,
+  ours: Time,
+  theirs: Time,
+  minute: Int,
+) {
+  require schedule.evening.separate.has((one, other))
+
+  claim if to_reprint(changes, schedule) returns reprinted
+      and schedule.evening.families.get(Int(one)) is some(us)
+      and schedule.evening.families.get(Int(other)) is some(them)
+      and clock.is_spaced(us.free)
+      and clock.is_spaced(them.free)
+      and (arrival.time_for(schedule, one) == ours
+        or (not reprinted.has_family(us.name) and arrival.could_arrive_alone(schedule, one, ours)))
+      and (arrival.time_for(schedule, other) == theirs
+        or (not reprinted.has_family(them.name)
+          and arrival.could_arrive_alone(schedule, other, theirs))) {
+    not (arrival.is_there(schedule, one, ours, minute)
+      and arrival.is_there(schedule, other, theirs, minute))
+  }
 }

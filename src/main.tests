@@ -1048,3 +1048,42 @@ test "a meeting that's moved by hand gets a new slip for the household that it h
       == CommandResult { stdout: printed }
   })
 }
+
+test "commenting out just a family's heading doesn't give its child to the family above"
+    with scenarios {
+  lines = """
+    teacher: Mr Bell
+      room: A2
+    family: Jo
+      Ana sees: Ms Okafor
+    # family: Sam
+
+      # cancelled on Monday
+      Bo sees: Mr Bell
+    """
+  expect_refusal(
+    lines,
+    "line 11: this heading is commented out, but line 14 isn't: comment out the whole section",
+  )
+}
+
+test "whole sections and other lines can be commented out" with scenarios {
+  lines = """
+    teacher: Mr Bell
+      room: A2
+    # family: Sam
+    #   Bo sees: Mr Bell
+
+    family: Jo
+      # note: the family rang on Monday
+      # free: 17:00-17:10
+      free: 17:30-17:40
+      Ana sees: Ms Okafor
+    ## Family: Lee
+    ##   Min sees: Mr Bell
+    """
+  with_tool(() => {
+    expect run_command("- --only bookings", input: with_okafor("17:00-19:00") + lines)
+      == CommandResult { stdout: "bookings: Spring\n17:30-17:40, Jo, Ana, Ms Okafor, A1\n" }
+  })
+}

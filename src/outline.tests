@@ -62,3 +62,39 @@ test "a number sign before a digit is kept, on either side of the colon" {
   expect parse("family: Jo\nTwin {number} sees: {number}")[0].fields
     == [Field { line: 2, key: "Twin {number} sees", value: number }]
 }
+
+const comment_marks = ["# ", "#", "  ## ", "# # ", "\t#\u{A0}\u{200B}"]
+
+test "whichever lines are commented out, the rest never end up under another heading" (seed: u32) {
+  var rng = random.new(seed), lines = List<Text>()
+  for line in samples.random_file(seed).lines() {
+    lines.push(if rng.chance(0.3) { line.upper_ascii().replace(": ", " :") } else { line })
+    if rng.chance(0.2) {
+      lines.push(["", "# note: the family rang", "# family"][rng.below(3)])
+    }
+  }
+
+  var remaining = List<Section>(), stranding = List<Int>()
+  for section in parse(lines.join("\n")) {
+    has_heading = rng.chance(0.7)
+    fields = section.fields.filter(_ => rng.chance(if has_heading { 0.8 } else { 0.1 }))
+    var gone = section.fields.filter(field => not fields.has(field))
+    if has_heading {
+      remaining.push(Section { ..section, fields })
+    } else {
+      gone.push(section.heading)
+      if not fields.is_empty() { stranding.push(section.heading.line) }
+    }
+
+    for field in gone {
+      lines[field.line - 1].insert(0, comment_marks[rng.below(comment_marks.size)])
+    }
+  }
+
+  sections = parse(lines.join("\n")) catch e {
+    expect e.line == stranding.first() and e.message.contains("comment out the whole section")
+    return
+  }
+
+  expect sections == remaining and stranding == []
+}

@@ -27,7 +27,8 @@
 12. `arrive early` only adds a line to slips. Without it, no sheet gives an arrival time.
 13. If every slip that `--changed` prints is handed out, a new or moved meeting for one household never
     brings it together with one that it's apart from.
-14. All of these hold whatever the list says.
+14. Commenting out lines never moves another line into a different section.
+15. All of these hold whatever the list says.
 
 ## Other rules
 - A family's wait is all the time between its first and last meetings that isn't spent in one,
@@ -56,6 +57,9 @@
   the longest walk from the teacher's room between them, or the file is refused.
 - Case is ignored by Unicode's general rules, so the Turkish `Sınıf` and `SINIF` are different names.
 - A line can end in any way that Unicode allows. Only LF, CR LF and CR count toward line numbers.
+- `# # family: Sam` and `# family: Sam # cancelled` both count as commented-out headings, but
+  `# family:` with no name doesn't, and nor does any comment in the list. If several come before the
+  same line, the mistake names the last.
 - Only the first mistake that's found is reported, and then no sheets are printed. Sections are read
   a kind at a time, so it may not be the earliest in the file.
 - A slip never names another household or gives the reason for an unmet request. The office's list

@@ -90,3 +90,7 @@ test "two lines for one request are a mistake, even if it has been withdrawn" {
 test "no line makes the list's reader panic" (line: Text) {
   _ = mistake_in("bookings: Sample\n{line}")
 }
+
+test "a comment in a list is never taken for a section's heading" {
+  expect mistake_in("bookings: Sample\n# family: Jo\nunmet, Jo, Ana, A") == "accepted"
+}

@@ -60,11 +60,9 @@ fn has_comment(text: Str) -> Bool {
   text.split('#').list()[1..].any(after => after.get(0) is not some('0'..='9'))
 }
 
-// Returns none for a blank line or a comment.
-fn clean_line(typed: Str, line: Int) -> Text? {
-  text = spelling.tidy(typed)
-  if text.is_empty() or text.starts_with("#") { return none }
+fn is_comment(text: Str) -> Bool { text.starts_with("#") }
 
+fn check_characters(text: Str, line: Int) {
   if text.char_list().any(character => character.is_unsafe_to_print()) {
     fail Mistake { line, message: "there's a control character in this line" }
   }
@@ -75,8 +73,6 @@ fn clean_line(typed: Str, line: Int) -> Text? {
       message: `a comment needs its own line, and any other "#" a digit after it`,
     }
   }
-
-  text
 }
 
 fn parse_field(text: Str, line: Int) -> Field {
@@ -94,28 +90,61 @@ fn is_pasted_break(character: Char) -> Bool {
   character is '\u{B}' | '\u{C}' | '\u{85}' | '\u{2028}' | '\u{2029}'
 }
 
-// Passes on each line that says something, tidied, and with its number.
-pub fn for_each_line(file: [u8], handle: fn(Str, Int) fails Mistake) {
+// Passes on each line that isn't blank, tidied, and with its number.
+fn for_each_line_or_comment(file: [u8], handle: fn(Str, Int) fails Mistake) {
   plain = file.replace("\r\n", "\n").replace("\r", "\n")
   for index, bytes in plain.split('\n').list() {
     line = index + 1
-    text = bytes.utf8() else fail Mistake { line, message: "the file has to be saved as UTF-8" }
-    for typed in unicode.split_where(text, is_pasted_break) {
-      handle(clean_line(typed, line) else continue, line)
+    decoded = bytes.utf8() else fail Mistake { line, message: "the file has to be saved as UTF-8" }
+    for typed in unicode.split_where(decoded, is_pasted_break) {
+      text = spelling.tidy(typed)
+      if text.is_empty() { continue }
+      if not is_comment(text) { check_characters(text, line) }
+      handle(text, line)
     }
   }
 }
 
+// The same, but without the comments.
+pub fn for_each_line(file: [u8], handle: fn(Str, Int) fails Mistake) {
+  for_each_line_or_comment(file, (text, line) => {
+    if not is_comment(text) { handle(text, line) }
+  })
+}
+
+fn kind_begun_by(key: Str) -> Kind? { Kind.from_name(key.lower_ascii()) }
+
+fn is_heading(text: Str) -> Bool {
+  (key, some(value)) = text.cut(':') else return false
+  kind_begun_by(key.trim()) is not none and not value.is_blank()
+}
+
+const comment_marks = ascii_set("# ")
+
+// A heading can't be commented out without its lines, since they would join the section above.
 fn parse_lines(file: [u8]) -> List<Field> {
-  var fields = List<Field>()
-  for_each_line(file, (text, line) => fields.push(parse_field(text, line)))
+  var fields = List<Field>(), commented_heading: Int? = none
+  for_each_line_or_comment(file, (text, line) => {
+    if is_comment(text) {
+      if is_heading(text.trim_start_chars(comment_marks)) { commented_heading = line }
+      return
+    }
+
+    if commented_heading.take() is some(comment) and not is_heading(text) {
+      problem = "this heading is commented out, but line {line} isn't"
+      fail Mistake { line: comment, message: "{problem}: comment out the whole section" }
+    }
+
+    fields.push(parse_field(text, line))
+  })
+
   fields
 }
 
 pub fn parse(file: [u8]) -> List<Section> {
   var sections = List<Section>()
   for field in parse_lines(file) {
-    if Kind.from_name(field.key.lower_ascii()) is some(kind) {
+    if kind_begun_by(field.key) is some(kind) {
       sections.push(Section { kind, heading: field, fields: [] })
     } else if sections.is_empty() {
       fail field.mistake("expected a section, such as \"evening: Spring parent evening\"")

@@ -63,7 +63,7 @@ test "a number sign before a digit is kept, on either side of the colon" {
     == [Field { line: 2, key: "Twin {number} sees", value: number }]
 }
 
-const comment_marks = ["# ", "#", "  ## ", "# # ", "\t#\u{A0}\u{200B}"]
+const marks = ["# ", "#", "  ## ", "# # ", "\t#\u{A0}\u{200B}"]
 
 test "whichever lines are commented out, the rest never end up under another heading" (seed: u32) {
   var rng = random.new(seed), lines = List<Text>()
@@ -87,7 +87,7 @@ test "whichever lines are commented out, the rest never end up under another hea
     }
 
     for field in gone {
-      lines[field.line - 1].insert(0, comment_marks[rng.below(comment_marks.size)])
+      lines[field.line - 1].insert(0, marks[rng.below(marks.size)])
     }
   }
 
@@ -97,4 +97,20 @@ test "whichever lines are commented out, the rest never end up under another hea
   }
 
   expect sections == remaining and stranding == []
+}
+
+// The line of the mistake, if there's one, when these lines come between a family's heading and
+// its request.
+fn refused_line(lines: Str) -> Int? {
+  _ = parse("family: Jo\n{lines}\nAna sees: Bell") catch e { return e.line }
+  none
+}
+
+test refused_line {
+  "# family: Sam\n# teacher: Cox\n# room: A1" => 3
+  "# family: Sam # cancelled"                 => 2
+  "# twins\u{2028}# family: Sam"              => 2
+  "# family: Sam\nfamily: Kim"                => none
+  "# family:"                                 => none
+  "# the family: Sam"                         => none
 }

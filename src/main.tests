@@ -1087,3 +1087,27 @@ test "whole sections and other lines can be commented out" with scenarios {
       == CommandResult { stdout: "bookings: Spring\n17:30-17:40, Jo, Ana, Ms Okafor, A1\n" }
   })
 }
+
+const how_to_ask = `a family asks for an interpreter with a "language" line`
+
+test "a family's \"interpreter: yes\" doesn't make an interpreter called yes" with scenarios {
+  lines = """
+    teacher: Mr Bell
+      room: A2
+    family: Jo
+      language: Spanish
+      Ana sees: Ms Okafor
+    family: Sam
+      Bo sees: Mr Bell
+      interpreter: yes
+      {each("speaks: Spanish", "")}
+    """
+  expect_refusal(lines, "line 14: \"yes\" isn't an interpreter's name: {how_to_ask}")
+}
+
+test "a family that names its language as its interpreter is told how to ask" with scenarios {
+  expect_refusal(
+    "teacher: Mr Bell\nroom: A2\nfamily: Sam\nBo sees: Mr Bell\ninterpreter: Spanish",
+    "line 11: this interpreter needs a line for \"speaks\", but {how_to_ask}",
+  )
+}

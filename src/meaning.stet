@@ -136,6 +136,14 @@ pub spec fn gives_teacher(
     and is_named(rooms, Int(teacher.room), room.value)
 }
 
+// What a family might put after "interpreter:", to say whether it needs one.
+spec fn is_an_answer(name: Str) -> Bool {
+  name.equals_no_case_ascii("yes")
+    or name.equals_no_case_ascii("no")
+    or name.equals_no_case_ascii("none")
+    or name.equals_no_case_ascii("needed")
+}
+
 pub spec fn gives_interpreter(
   section: Section,
   hours: Span,
@@ -144,6 +152,7 @@ pub spec fn gives_interpreter(
 ) -> Bool {
   interpreter.name == section.heading.value
     and not interpreter.name.has(',')
+    and not is_an_answer(interpreter.name)
     and gives_free_times(section, hours, interpreter.free)
     and line(section, "speaks") is some(speaks)
     and speaks.items() returns items

@@ -263,3 +263,28 @@ test is_accepted {
   "5:30-19:00", "5:30-18:30"   => true
   "5:30-19:00", "5:29-18:30"   => false
 }
+
+test "wherever families ask with an \"interpreter\" line, the first is told how to ask" (
+  seed: u32,
+) {
+  var rng = random.new(seed), lines = samples.random_file(seed).lines().map(line => "{line}")
+  answer = each("yes", "No", "NONE", "nEEded", "Arabic")
+  has_speaks = answer != "Arabic" and rng.chance(0.5)
+  asking = "interpreter: {answer}" + if has_speaks { "\nspeaks: Arabic" } else { "" }
+  families = lines.find_where(line => line.starts_with("family")) else panic("it has a family")
+  at = rng.between(families + 1, lines.size)
+  if rng.chance(0.5) { lines.insert(rng.between(at, lines.size), asking) }
+  lines.insert(at, asking)
+  _ = read_evening(lines.join("\n")) catch e {
+    expect e.line == at + 1 and e.message.contains(`asks for an interpreter with a "language" line`)
+    return
+  }
+
+  panic("accepted {asking}")
+}
+
+test "only an interpreter's whole name is taken for an answer" {
+  expect mistake_in("interpreter: {each("Noor", "Yes Minh", "not needed")}\nspeaks: Urdu")
+    == "accepted"
+  expect mistake_in("teacher: No\nroom: A1\nfamily: Yes\nAna sees: No") == "accepted"
+}

@@ -38,6 +38,8 @@
   so one may get three and another one.
 - A family keeps one interpreter where that's easy, but may change for a meeting or a shorter wait.
 - A language that no interpreter speaks isn't a mistake in the file. Those requests are unmet.
+- An interpreter who lacks `speaks` is reported at the heading, even if the section has a misspelled
+  line. A list can still name an interpreter called `yes`, as it can any that the file doesn't have.
 - Two `language` lines for one family are a mistake, even if one of them says `none`.
 - A reason counts only the times that would hold a whole meeting and that start on a step. So a
   teacher and a family who share 9 minutes have "no time in common" for a meeting of 10.

@@ -181,21 +181,31 @@ fn language_ids(names: [Str], edit languages: Names) -> List<LanguageId> {
   ids
 }
 
+// An "interpreter" line that's typed under a family begins a section, though it wasn't meant to.
+const answers = ["yes", "no", "none", "needed"]
+const how_to_ask = `a family asks for an interpreter with a "language" line`
+
 fn read_interpreter(section: Section, hours: Span, edit languages: Names) -> Interpreter {
   claim (old languages.typed).is_prefix_of(languages.typed)
   claim if succeeds {
     meaning.gives_interpreter(section, hours, languages.typed, result)
   }
 
+  heading = section.heading
+  if answers.any(answer => heading.value.equals_no_case_ascii(answer)) {
+    fail heading.mistake("\"{heading.value}\" isn't an interpreter's name: {how_to_ask}")
+  }
+
+  speaks = section.optional("speaks")
+    else fail heading.mistake("this interpreter needs a line for \"speaks\", but {how_to_ask}")
   section.allow_only(["speaks", "free"])
-  speaks = section.required("speaks")
   spoken = speaks.items()
   if spoken.any(name => says_none(name)) {
     fail speaks.mistake(`"none" isn't a language that an interpreter can speak`)
   }
 
   Interpreter {
-    name: read_name(section.heading),
+    name: read_name(heading),
     languages: language_ids(spoken, edit languages),
     free: read_free(section, hours),
   }
@@ -210,7 +220,6 @@ fn read_interpreters(sections: [Section], hours: Span, edit languages: Names) ->
     meaning.has_no_repeats(result.map(interpreter => interpreter.name))
   }
 
-  _ = names_of("interpreter", sections)
   var interpreters = List<Interpreter>()
   for at, section in sections {
     invariant meaning.gives_interpreters(sections[..at], hours, languages.typed, interpreters)
@@ -218,6 +227,8 @@ fn read_interpreters(sections: [Section], hours: Span, edit languages: Names) ->
     interpreters.push(read_interpreter(section, hours, edit languages))
   }
 
+  // This comes last, so that a second "interpreter: yes" isn't reported as just a repeated name.
+  _ = names_of("interpreter", sections)
   interpreters
 }
 

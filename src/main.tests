@@ -1111,3 +1111,48 @@ test "a family that names its language as its interpreter is told how to ask" wi
     "line 11: this interpreter needs a line for \"speaks\", but {how_to_ask}",
   )
 }
+
+test "a pasted apostrophe doesn't make two people of a teacher who also interprets" with scenarios {
+  file = """
+    evening: Spring
+    hours: 17:00-17:10
+    minutes: 10
+    walking: 3
+    teacher: Ms O'Neil
+      room: A1
+    teacher: Mr Bell
+      room: A2
+    interpreter: Ms O’Neil
+      speaks: Spanish
+    family: Jo
+      Ana sees: Ms O'Neil
+    family: Sam
+      language: Spanish
+      Bo sees: Mr Bell
+    """
+  refusal =
+    "-: line 9: Ms O'Neil is also a teacher, so needs separate \"free\" times for each job, "
+      + "with 3 minutes between them to walk\n"
+  with_tool(() => {
+    expect run_command("-", input: file) == CommandResult { exit_code: 1, stderr: refusal }
+  })
+}
+
+test "a list matches whatever its apostrophes, and the file's spellings are printed"
+    with scenarios {
+  file = """
+    evening: St Mary's
+    hours: 17:00-19:00
+    minutes: 10
+    walking: 3
+    teacher: Ms O'Neil
+      room: Head's office
+    family: D’Souza
+      Ana sees: Ms O’Neil
+    """
+  sent = ["bookings: St Mary’s", "18:21-18:31, D'Souza, Ana, Ms O‘Neil, Head’s office"]
+  list = "bookings: St Mary's\n18:21-18:31, D’Souza, Ana, Ms O'Neil, Head's office\n"
+  with_tool(() => {
+    expect run_keeping(sent, "--only bookings", file) == CommandResult { stdout: list }
+  })
+}

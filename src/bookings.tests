@@ -1,3 +1,4 @@
+import ./changes
 import ./planner
 import ./reader
 import ./samples
@@ -51,6 +52,14 @@ test "a list can be typed as untidily as the evening's file" {
       meeting: none,
     },
   ]
+}
+
+test "a list with other apostrophes keeps every meeting, and has no changes" (seed: u32) {
+  evening = reader.read_evening(samples.file_with_apostrophes(seed))
+  first = planner.plan(evening, rounds: 0)
+  sent = read_list(samples.with_any_apostrophes(list_text(first), seed), evening)
+  again = planner.plan(evening, 0, sent)
+  expect again.kept.size == first.appointments.size and changes.since(sent, again) == []
 }
 
 test "a list begins with this evening's title" {

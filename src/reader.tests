@@ -204,6 +204,23 @@ test "invisible characters change nothing about an evening, wherever they are" (
   expect unnamed(read_evening(pasted)) == unnamed(read_evening(file))
 }
 
+test "how its apostrophes are typed changes nothing about an evening" (seed: u32) {
+  file = samples.file_with_apostrophes(seed)
+  pasted = samples.with_any_apostrophes(file, seed)
+  expect unnamed(read_evening(pasted)) == unnamed(read_evening(file))
+}
+
+test "another apostrophe never makes a second person or request" {
+  (one, other) = ("O{each("'", "‘", "’")}Neil", "O{each("'", "‘", "’")}Neil")
+  lines = each(
+    "teacher: {one}\nroom: A1\nteacher: {other}\nroom: A1",
+    "interpreter: {one}\nspeaks: Urdu\ninterpreter: {other}\nspeaks: Urdu",
+    "family: {one}\nAna sees: Mr Bell\nfamily: {other}\nAna sees: Mr Bell",
+    "family: Jo\n{one} sees: Mr Bell\n{other} sees: Mr Bell",
+  )
+  expect mistake_in(lines).starts_with("8: ") and mistake_in(lines).contains("already")
+}
+
 test "a teacher who also interprets can't be offered for both jobs at once" {
   both = "interpreter: mr bell\nspeaks: Urdu"
   refusal = "6: Mr Bell is also a teacher, so needs separate \"free\" times for each job, "

@@ -120,3 +120,20 @@ pub fn visits_text(evening: Evening, booked: [Appointment]) -> List<Text> {
       .join(", ")
   })
 }
+
+// A drawn file with an apostrophe in its title, and in every kind of name.
+pub fn file_with_apostrophes(seed: Int) -> Text {
+  var file = random_file(seed).replace("Sample", "St Mary's").replace("Arabic", "K'iche'")
+  for initial in ["T", "R", "I", "F", "C"] { file = file.replace(initial, "O'{initial}") }
+  file
+}
+
+// Types each apostrophe in any of its three ways.
+pub fn with_any_apostrophes(text: Str, seed: Int) -> Text {
+  var rng = random.new(seed), pasted = ""
+  for character in text.chars {
+    pasted += if character == '\'' { ["'", "‘", "’"][rng.below(3)] } else { "{character}" }
+  }
+
+  pasted
+}

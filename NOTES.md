@@ -58,6 +58,7 @@
 - An interpreter with a teacher's name is that teacher. The two jobs need separate free times, with
   the longest walk from the teacher's room between them, or the file is refused.
 - Case is ignored by Unicode's general rules, so the Turkish `Sınıf` and `SINIF` are different names.
+- Other marks that look like an apostrophe, such as `´` and `ʼ`, aren't the same as `'`.
 - A line can end in any way that Unicode allows. Only LF, CR LF and CR count toward line numbers.
 - `# # family: Sam` and `# family: Sam # cancelled` both count as commented-out headings, but
   `# family:` with no name doesn't, and nor does any comment in the list. If several come before the

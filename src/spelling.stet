@@ -24,11 +24,12 @@ pub fn tidy(typed: Str) -> Text {
   unicode.words(kept).join(" ")
 }
 
-// Two names are the same if they have the same key.
+// Two names are the same if they have the same key. Word processors curl an apostrophe either way.
 pub fn name_key(name: Str) -> Text {
   var visible = ""
   for character in name.chars {
-    if not unicode.is_default_ignorable(character) { visible.push_char(character) }
+    if unicode.is_default_ignorable(character) { continue }
+    visible.push_char(if character is '‘' | '’' { '\'' } else { character })
   }
 
   unicode.name_key(visible)

@@ -28,7 +28,9 @@
 13. If every slip that `--changed` prints is handed out, a new or moved meeting for one household never
     brings it together with one that it's apart from.
 14. Commenting out lines never moves another line into a different section.
-15. All of these hold whatever the list says.
+15. The printed schedule is never worse than with `--rounds 0`, by families coming, then meetings, and
+    then the longest wait. Apart from that, more rounds may do worse.
+16. All of these hold whatever the list says.
 
 ## Other rules
 - A family's wait is all the time between its first and last meetings that isn't spent in one,

@@ -1,4 +1,5 @@
 import ./evening { RequestId }
+import ./reader
 import ./samples
 
 type FewRounds = Size where it <= 3
@@ -42,6 +43,45 @@ fn longest_wait(booked: [Appointment]) -> Int {
 fn shortfall(evening: Evening, booked: [Appointment]) -> (Int, Int, Int) {
   coming = Set.of(booked.map(meeting => meeting.family))
   (evening.families.size - coming.size, evening.requests.size - booked.size, longest_wait(booked))
+}
+
+fn expect_no_worse_than_the_draft(evening: Evening, rounds: Size, sent: [Line] = []) {
+  draft = shortfall(evening, plan(evening, 0, sent).appointments)
+  expect shortfall(evening, plan(evening, rounds, sent).appointments) <= draft
+}
+
+test "no number of rounds does worse than none, with or without a list" (
+  seed: u32,
+  rounds: FewRounds,
+) {
+  evening = samples.random_evening(seed)
+  expect_no_worse_than_the_draft(evening, rounds + 1)
+  expect_no_worse_than_the_draft(evening, rounds + 1, samples.random_list(evening, seed))
+}
+
+// Here three rounds book a meeting fewer than two, which is allowed.
+test "nor does it where one more round can lose a meeting" {
+  file = """
+    evening: Crowded
+      hours: 17:00-17:40
+      minutes: 10
+      walking: 5
+    teacher: A
+      room: A1
+    teacher: B
+      room: B1
+    teacher: C
+      room: C1
+    family: F0
+      Ana sees: A, B, C
+    family: F1
+      Ana sees: A, B, C
+    family: F2
+      Ana sees: A, C
+    family: F3
+      Ana sees: B, C, A
+    """
+  expect_no_worse_than_the_draft(reader.read_evening(file), each(1, 2, 3, 4, default_rounds))
 }
 
 // Tries every way to book or skip each request from `next` on.

@@ -289,3 +289,11 @@ def audit(school, printed, kept=None):
 
 def print_sheets(file, *options):
     return subprocess.check_output([os.environ["PROGRAM"], "-", "--pages", *options], input=file, encoding="utf-8")
+
+
+def check_no_worse_than_draft(report, file, *options):
+    """By families coming, then meetings, and then the longest wait. The draft's are read from its summary."""
+    summary = print_sheets(file, *options, "--rounds", "0", "--only", "summary")
+    booked, coming, *longest = map(int, re.findall(r"^(?:Requests|Families|Longest).*?: (\d+)", summary, re.M))
+    standing = len(report.waits), len(report.meetings), -max(report.waits, default=0)
+    assert standing >= (coming, booked, -max(longest, default=0)), (standing, summary)

@@ -9,7 +9,10 @@ import random
 import time
 from collections import Counter
 
-from audit import HELD_BACK, Bookings, audit, is_free, print_sheets, read_arrival, read_sheets, read_slip, table_rows
+from audit import (
+    HELD_BACK, Bookings, audit, check_no_worse_than_draft, is_free, print_sheets, read_arrival, read_sheets,
+    read_slip, table_rows,
+)
 from school import Family, spans_text
 from small_schools import LANGUAGES, MIDNIGHT, draw_free, draw_school
 from whole_school import awkward_school, whole_school
@@ -89,6 +92,7 @@ def audit_second_run(school, file, sent, rounds):
     options = ["--keep", "sent.txt", "--rounds", rounds]
     printed, kept = print_sheets(file, *options), meetings_to_keep(school, sent)
     report = audit(school, printed, kept)
+    check_no_worse_than_draft(report, file, "--keep", "sent.txt")
     now = list_of(school, report.meetings)
     assert print_sheets(file, *options, "--only", "bookings") == list_text(now)
 

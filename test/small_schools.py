@@ -4,7 +4,7 @@ import itertools
 import random
 from collections import Counter
 
-from audit import audit, print_sheets
+from audit import audit, check_no_worse_than_draft, print_sheets
 from school import Family, Interpreter, School, Teacher, Walk
 
 LANGUAGES = ["Arabic", "Old Norse", "Français"]
@@ -81,10 +81,12 @@ if __name__ == "__main__":
         school = draw_school(rng)
         file, rounds = school.text(rng), rng.choice(["0", "1", "20"])
         try:
-            meetings, reasons, _, arrival_limits = audit(school, print_sheets(file, "--rounds", rounds))
+            report = audit(school, print_sheets(file, "--rounds", rounds))
+            check_no_worse_than_draft(report, file)
         except Exception:
             print(f"With --rounds {rounds}, this fails:\n{file}")
             raise
+        meetings, reasons, _, arrival_limits = report
         seen.update({**features(school, meetings), **dict.fromkeys(reasons + arrival_limits, True)})
 
     # Four features, seven reasons and five kinds of arrival. If the draws stopped reaching one, it

@@ -3,7 +3,7 @@
 import random
 import time
 
-from audit import audit, print_sheets
+from audit import audit, check_no_worse_than_draft, print_sheets
 from school import Family, Interpreter, School, Teacher, Walk
 
 OPENS, CLOSES = 16 * 60, 20 * 60
@@ -54,10 +54,13 @@ def awkward_school():
 
 
 def run(school, *options):
+    file = school.text(random.Random(1))
     started = time.monotonic()
-    printed = print_sheets(school.text(random.Random(1)), *options)
+    printed = print_sheets(file, *options)
     seconds = time.monotonic() - started
-    _, reasons, waits, _ = audit(school, printed)
+    report = audit(school, printed)
+    check_no_worse_than_draft(report, file)
+    _, reasons, waits, _ = report
     print(
         f"{len(school.families)} families {' '.join(options)}: {len(reasons)} unmet, longest wait "
         f"{max(waits)}, average {sum(waits) / len(waits):.1f}, in {seconds:.1f} s"

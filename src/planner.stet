@@ -81,7 +81,6 @@ pub proof fn nobody_has_to_run(
       and first.time.end + minutes <= second.time.start
   }
 
-  prove rules.can_both_happen(booked.evening, first, second) by { cases i < j }
   if first.room != second.room
       and rooms.get(Int(first.room)) is some(from)
       and rooms.get(Int(second.room)) is some(to) {

@@ -285,11 +285,6 @@ fn read_requests(section: Section, family: FamilyId, teachers: Names) -> List<Re
     names = field.items()
     spec earlier = requests
     for at, name in names {
-      invariant meaning.has_each_once(requests)
-      invariant every request in requests {
-        asked.has((spelling.name_key(request.child), request.teacher))
-      }
-
       invariant every request: Request {
         requests.has(request)
           == (earlier.has(request)

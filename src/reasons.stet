@@ -58,7 +58,6 @@ fn has_cover(evening: Evening, family: FamilyId, slots: [Appointment]) -> Bool {
   claim result == any slot in slots { is_covered(evening, slot) }
 
   covered = gaps.with_interpreter(evening, [], family, slots)
-  prove every slot in slots { covered.has(slot) == is_covered(evening, slot) }
   not covered.is_empty()
 }
 

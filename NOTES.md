@@ -26,7 +26,7 @@
 11. A slip never asks a family to arrive after its first meeting has begun, or when it isn't free.
 12. `arrive early` only adds a line to slips. Without it, no sheet gives an arrival time.
 13. If every slip that `--changed` prints is handed out, a new or moved meeting for one household never
-    brings it together with one that it's apart from.
+    brings it together with one that it's apart from. The open question says where that stops.
 14. Commenting out lines never moves another line into a different section.
 15. The printed schedule is never worse than with `--rounds 0`, by families coming, then meetings, and
     then the longest wait. Apart from that, more rounds may do worse.

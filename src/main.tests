@@ -1,16 +1,48 @@
 // These tests run the real main on a simulated machine.
 import server/scenarios { CommandResult, run_command, write_file }
 
-const one_family = """
-  evening: Spring
-    hours: 17:00-17:10
-    minutes: 10
-    walking: 2
-  teacher: Bell
-    room: A1
-  family: Diaz
-    Ana sees: Bell
-  """
+// An evening's file. `sections` begins on line 5, or on line 6 with `arrive_early`.
+fn spring(sections: Str, hours: Str = "17:00-19:00", arrive_early: Int? = none) -> Text {
+  arriving = arrive_early.map(minutes => "arrive early: {minutes}\n") else ""
+  "evening: Spring\nhours: {hours}\nminutes: 10\nwalking: 3\n{arriving}{sections}"
+}
+
+fn with_tool(scene: fn()) { scenarios.run(main, autostart: false, scene) }
+
+// Inside `with_tool`, runs the command on an evening, with these lines as the list that's kept.
+fn run_keeping(sent: [Str], options: Str, evening: Str) -> CommandResult {
+  write_file("sent.txt", sent.join("\n"))
+  run_command("- --keep sent.txt {options}", input: evening)
+}
+
+// Each of these runs the command once, and calls `with_tool` itself.
+
+fn expect_printed(options: Str, evening: Str, printed: Str) {
+  with_tool(() => {
+    expect run_command("- {options}", input: evening) == CommandResult { stdout: printed }
+  })
+}
+
+fn expect_printed_keeping(sent: [Str], options: Str, evening: Str, printed: Str) {
+  with_tool(() => {
+    expect run_keeping(sent, options, evening) == CommandResult { stdout: printed }
+  })
+}
+
+fn expect_refusal(evening: Str, message: Str) {
+  with_tool(() => {
+    expect run_command("-", input: evening)
+      == CommandResult { exit_code: 1, stderr: "-: {message}\n" }
+  })
+}
+
+fn expect_changes(sent: [Str], evening: Str, rows: [Str]) {
+  options = "--only changes{each("", " --rounds 0")}"
+  expect_printed_keeping(sent, options, evening, "Spring\nChanges\n=======\n{rows.join("\n")}\n")
+}
+
+const one_family =
+  spring("teacher: Bell\nroom: A1\nfamily: Diaz\nAna sees: Bell", hours: "17:00-17:10")
 
 const summary = "Spring\nSummary\n=======\nRequests booked: 1 of 1\nFamilies coming: 1 of 1\n"
 const unmet = "Spring\nRequests that need another day\n==============================\nNone.\n"
@@ -33,13 +65,21 @@ const door_list = """
 
   """
 
-fn with_tool(scene: fn()) {
-  files: [(Str, [u8])] = [("in", one_family), ("typo", one_family + "\nLeo sees: Mr Bel")]
-  scenarios.run(main, autostart: false, files: files, scene)
+// The machine has that evening in a file called "in".
+fn with_one_family(scene: fn()) {
+  with_tool(() => {
+    write_file("in", one_family)
+    scene()
+  })
+}
+
+fn expect_wrong_usage(command: Str, message: Str) {
+  result = run_command(command, input: one_family)
+  expect (result.exit_code, result.stdout) == (2, "") and result.stderr.contains(message)
 }
 
 test "prints every sheet, or one kind" with scenarios {
-  with_tool(() => {
+  with_one_family(() => {
     all = [summary, unmet, slip, door_list]
     expect run_command("in") == CommandResult { stdout: all.join("\n") }
     expect run_command("in --pages") == CommandResult { stdout: all.join("\u{C}") }
@@ -50,7 +90,8 @@ test "prints every sheet, or one kind" with scenarios {
 }
 
 test "each failure has its exit code, and prints no sheets" with scenarios {
-  with_tool(() => {
+  with_one_family(() => {
+    write_file("typo", one_family + "\nLeo sees: Mr Bel")
     expect run_command("typo") == CommandResult {
       exit_code: 1,
       stderr: "typo: line 9: there's no teacher called \"Mr Bel\"\n",
@@ -63,13 +104,10 @@ test "each failure has its exit code, and prints no sheets" with scenarios {
   })
 }
 
-// The first six lines of a file.
-fn with_okafor(hours: Str) -> Text {
-  "evening: Spring\nhours: {hours}\nminutes: 10\nwalking: 3\nteacher: Ms Okafor\nroom: A1\n"
-}
-
 test "separate households get a meeting each, though one alone could have three" with scenarios {
-  people = """
+  sections = """
+    teacher: Ms Okafor
+      room: A1
     family: Jo
       apart from: Sam
       Ana sees: Ms Okafor
@@ -78,12 +116,12 @@ test "separate households get a meeting each, though one alone could have three"
     family: Sam
       Ana sees: Ms Okafor
     """
-  command = "- --only summary{each("", " --rounds 0", " --rounds 1")}"
-  with_tool(() => {
-    expect run_command(command, input: with_okafor("17:00-17:30") + people) == CommandResult {
-      stdout: "Spring\nSummary\n=======\nRequests booked: 2 of 4\nFamilies coming: 2 of 2\n",
-    }
-  })
+  options = "--only summary{each("", " --rounds 0", " --rounds 1")}"
+  expect_printed(
+    options,
+    spring(sections, hours: "17:00-17:30"),
+    "Spring\nSummary\n=======\nRequests booked: 2 of 4\nFamilies coming: 2 of 2\n",
+  )
 }
 
 test "a family gives up two meetings to free the interpreter for another's one" with scenarios {
@@ -123,29 +161,28 @@ test "a family gives up two meetings to free the interpreter for another's one" 
     Haddad  Nour   Mrs Ito  Arabic           the interpreters are booked or away whenever both can meet
 
     """
-  command = "- --only unmet{each("", " --rounds 0")}"
-  with_tool(() => {
-    expect run_command(command, input: file) == CommandResult { stdout: given_up }
-  })
-}
-
-// The lines follow Ms Okafor's section, so the first of them is line 7.
-fn expect_refusal(lines: Str, message: Str) {
-  with_tool(() => {
-    expect run_command("-", input: with_okafor("17:00-19:00") + lines)
-      == CommandResult { exit_code: 1, stderr: "-: {message}\n" }
-  })
+  options = "--only unmet{each("", " --rounds 0")}"
+  expect_printed(options, file, given_up)
 }
 
 test "5:30 typed for 17:30 is refused" with scenarios {
+  sections = """
+    teacher: Ms Okafor
+      room: A1
+    family: Jo
+      free: 5:30-18:30
+      Ana sees: Ms Okafor
+    """
   expect_refusal(
-    "family: Jo\nfree: 5:30-18:30\nAna sees: Ms Okafor",
+    spring(sections),
     "line 8: 05:30-18:30 starts in the morning: write 17:30 if that was meant, or the opening time",
   )
 }
 
 test "a comment after a room's name doesn't make a new room" with scenarios {
-  lines = """
+  sections = """
+    teacher: Ms Okafor
+      room: A1
     teacher: Mr Bell
       room: Gym # moved
     teacher: Coach Reid
@@ -156,7 +193,10 @@ test "a comment after a room's name doesn't make a new room" with scenarios {
     family: Jo
       Ana sees: Ms Okafor, Mr Bell
     """
-  expect_refusal(lines, `line 8: a comment needs its own line, and any other "#" a digit after it`)
+  expect_refusal(
+    spring(sections),
+    `line 8: a comment needs its own line, and any other "#" a digit after it`,
+  )
 }
 
 test "room numbers, comment lines and times from the morning are accepted" with scenarios {
@@ -185,13 +225,18 @@ test "room numbers, comment lines and times from the morning are accepted" with 
     17:13-17:23  Room #5  Mr Bell    Ana
 
     """
-  with_tool(() => {
-    expect run_command("- --only slips", input: file) == CommandResult { stdout: printed }
-  })
+  expect_printed("--only slips", file, printed)
 }
 
 test "a family whose language is none is booked without an interpreter" with scenarios {
-  family = "family: Jo\nlanguage: None\nfree: 17:30-17:40\nAna sees: Ms Okafor"
+  sections = """
+    teacher: Ms Okafor
+      room: A1
+    family: Jo
+      language: None
+      free: 17:30-17:40
+      Ana sees: Ms Okafor
+    """
   printed = """
     Spring
     Family slip: Jo
@@ -200,29 +245,39 @@ test "a family whose language is none is booked without an interpreter" with sce
     17:30-17:40  A1    Ms Okafor  Ana
 
     """
-  with_tool(() => {
-    expect run_command("- --only slips", input: with_okafor("17:00-19:00") + family)
-      == CommandResult { stdout: printed }
-  })
+  expect_printed("--only slips", spring(sections), printed)
 }
 
 test "an interpreter can't speak none" with scenarios {
-  expect_refusal(
-    "interpreter: Amal\nspeaks: {each("Arabic, none", "NONE")}\nfamily: Jo\nAna sees: Ms Okafor",
-    `line 8: "none" isn't a language that an interpreter can speak`,
-  )
+  sections = """
+    teacher: Ms Okafor
+      room: A1
+    interpreter: Amal
+      speaks: {each("Arabic, none", "NONE")}
+    family: Jo
+      Ana sees: Ms Okafor
+    """
+  expect_refusal(spring(sections), `line 8: "none" isn't a language that an interpreter can speak`)
 }
 
 test "two children on one line are refused" with scenarios {
+  sections = """
+    teacher: Ms Okafor
+      room: A1
+    family: Jo
+      {each("Ana, Leo", "Ana,Leo", "Ana,")} sees: Ms Okafor
+    """
   expect_refusal(
-    "family: Jo\n{each("Ana, Leo", "Ana,Leo", "Ana,")} sees: Ms Okafor",
+    spring(sections),
     "line 8: a child's name can't have a comma in it: write one line for each child",
   )
 }
 
 test "the list of bookings has a line for each request, in the file's order" with scenarios {
-  people = """
-    free: 17:00-17:20
+  sections = """
+    teacher: Ms Okafor
+      room: A1
+      free: 17:00-17:20
     teacher: Mr Bell
       room: A2
       free: 17:20-17:30
@@ -244,20 +299,13 @@ test "the list of bookings has a line for each request, in the file's order" wit
     17:00-17:10, Haddad, Nour, Ms Okafor, A1, Amal
 
     """
-  with_tool(() => {
-    expect run_command("- --only bookings", input: with_okafor("17:00-17:30") + people)
-      == CommandResult { stdout: list }
-  })
-}
-
-// Runs the command on an evening, with these lines as the list that's kept.
-fn run_keeping(lines: [Str], options: Str, evening: Str) -> CommandResult {
-  write_file("sent.txt", lines.join("\n"))
-  run_command("- --keep sent.txt {options}", input: evening)
+  expect_printed("--only bookings", spring(sections, hours: "17:00-17:30"), list)
 }
 
 test "a meeting between a separate household's kept ones is booked afresh" with scenarios {
-  people = """
+  sections = """
+    teacher: Ms Okafor
+      room: A1
     teacher: Mr Bell
       room: A2
     teacher: Mrs Ito
@@ -283,14 +331,11 @@ test "a meeting between a separate household's kept ones is booked afresh" with 
 
     """
   options = "--only bookings{each("", " --rounds 0")}"
-  with_tool(() => {
-    expect run_keeping(sent, options, with_okafor("17:00-17:45") + people)
-      == CommandResult { stdout: list }
-  })
+  expect_printed_keeping(sent, options, spring(sections, hours: "17:00-17:45"), list)
 }
 
 test "a mistake in the list names it and its line, and prints no sheets" with scenarios {
-  evening = with_okafor("17:00-19:00") + "family: Jo\nAna sees: Ms Okafor"
+  evening = spring("teacher: Ms Okafor\nroom: A1\nfamily: Jo\nAna sees: Ms Okafor")
   twice = ["bookings: Spring", "17:00-17:10, Jo, Ana, Ms Okafor, A1", "unmet, jo, Ana, Ms Okafor"]
   with_tool(() => {
     expect run_keeping([], "", evening) == CommandResult {
@@ -305,14 +350,9 @@ test "a mistake in the list names it and its line, and prints no sheets" with sc
   })
 }
 
-fn expect_wrong_usage(command: Str, message: Str) {
-  result = run_command(command, input: one_family)
-  expect (result.exit_code, result.stdout) == (2, "") and result.stderr.contains(message)
-}
-
 test "the list has to be readable, and only one input can be standard input" with scenarios {
   list = "bookings: Spring\n17:00-17:10, Diaz, Ana, Bell, A1\n"
-  with_tool(() => {
+  with_one_family(() => {
     expect run_command("in --keep - --only bookings", input: list) == CommandResult { stdout: list }
     expect_wrong_usage("in --keep absent", "absent: no such file or folder")
     expect_wrong_usage("- --keep -", "can't both be standard input")
@@ -322,25 +362,19 @@ test "the list has to be readable, and only one input can be standard input" wit
 test "Changes follows the unmet list, and needs a list to compare with" with scenarios {
   sent = ["bookings: Spring", "17:00-17:10, Diaz, Ana, Bell, A1"]
   no_changes = "Spring\nChanges\n=======\nNone.\n"
-  with_tool(() => {
+  with_one_family(() => {
     expect run_keeping(sent, "", one_family)
       == CommandResult { stdout: [summary, unmet, no_changes, slip, door_list].join("\n") }
     expect_wrong_usage("in --only changes", "--only changes needs --keep")
   })
 }
 
-fn expect_changes(sent: [Str], evening: Str, rows: [Str]) {
-  options = "--only changes{each("", " --rounds 0")}"
-  with_tool(() => {
-    expect run_keeping(sent, options, evening)
-      == CommandResult { stdout: "Spring\nChanges\n=======\n{rows.join("\n")}\n" }
-  })
-}
-
 test "kept meetings don't move for a wait or a newcomer, and their case is no change"
     with scenarios {
-  people = """
-    free: 17:00-17:20
+  sections = """
+    teacher: Ms Okafor
+      room: A1
+      free: 17:00-17:20
     teacher: Mr Bell
       room: A2
     family: Lee
@@ -358,14 +392,16 @@ test "kept meetings don't move for a wait or a newcomer, and their case is no ch
     "  17:10-17:20,Jo,Ana,Ms Okafor,A1",
     "18:47-18:57, Jo, Ana, Mr Bell, A2",
   ]
-  expect_changes(sent, with_okafor("17:00-19:00") + people, [
+  expect_changes(sent, spring(sections), [
     "Family  Child  Teacher    Was  Now",
     "Lee     Min    Ms Okafor  -    unmet",
   ])
 }
 
 test "an interpreter who has left is replaced by the first who isn't promised" with scenarios {
-  people = """
+  sections = """
+    teacher: Ms Okafor
+      room: A1
     teacher: Mr Bell
       room: A2
     interpreter: Rosa
@@ -386,14 +422,16 @@ test "an interpreter who has left is replaced by the first who isn't promised" w
     "17:30-17:40, Haddad, Nour, Ms Okafor, A1, Amal",
     "17:30-17:40, Saleh, Omar, Mr Bell, A2, Rosa",
   ]
-  expect_changes(sent, with_okafor("17:00-19:00") + people, [
+  expect_changes(sent, spring(sections), [
     "Family  Child  Teacher    Was                       Now",
     "Haddad  Nour   Ms Okafor  17:30-17:40 A1 with Amal  17:30-17:40 A1 with Samir",
   ])
 }
 
 test "when a teacher changes room, only a meeting that's now too far away moves" with scenarios {
-  people = """
+  sections = """
+    teacher: Ms Okafor
+      room: A1
     walk: 8
       from: Gym
       to: A1
@@ -411,7 +449,7 @@ test "when a teacher changes room, only a meeting that's now too far away moves"
     "17:13-17:23, Jo, Ana, Ms Okafor, A1",
     "17:10-17:20, Kim, Bo, Mr Bell, A2",
   ]
-  expect_changes(sent, with_okafor("17:00-17:41") + people, [
+  expect_changes(sent, spring(sections, hours: "17:00-17:41"), [
     "Family  Child  Teacher  Was             Now",
     "Jo      Ana    Mr Bell  17:00-17:10 A2  17:31-17:41 Gym",
     "Kim     Bo     Mr Bell  17:10-17:20 A2  17:10-17:20 Gym",
@@ -420,7 +458,16 @@ test "when a teacher changes room, only a meeting that's now too far away moves"
 
 test "rows follow the file, and then withdrawn lines follow the list and its spelling"
     with scenarios {
-  people = "family: Jo\nfree: 17:00-17:10\nAna sees: Ms Okafor\nfamily: Kim\nfree: none\nBo sees: Ms Okafor"
+  sections = """
+    teacher: Ms Okafor
+      room: A1
+    family: Jo
+      free: 17:00-17:10
+      Ana sees: Ms Okafor
+    family: Kim
+      free: none
+      Bo sees: Ms Okafor
+    """
   sent = [
     "bookings: Spring",
     "unmet, ZED, al, ms okafor",
@@ -428,7 +475,7 @@ test "rows follow the file, and then withdrawn lines follow the list and its spe
     "9:00 - 9:10, jo, Ana, Gone, B2, Amal",
     "unmet, JO, ANA, MS OKAFOR",
   ]
-  expect_changes(sent, with_okafor("17:00-19:00") + people, [
+  expect_changes(sent, spring(sections), [
     "Family  Child  Teacher    Was                       Now",
     "Jo      Ana    Ms Okafor  unmet                     17:00-17:10 A1",
     "Kim     Bo     Ms Okafor  17:10-17:20 a1            unmet",
@@ -438,7 +485,9 @@ test "rows follow the file, and then withdrawn lines follow the list and its spe
 }
 
 test "after a cancellation, --changed prints only the sheets that need it" with scenarios {
-  people = """
+  sections = """
+    teacher: Ms Okafor
+      room: A1
     teacher: Mr Bell
       room: A2
     interpreter: Amal
@@ -497,17 +546,22 @@ test "after a cancellation, --changed prints only the sheets that need it" with 
     17:20-17:30  Petra  Novak
 
     """
-  evening = with_okafor("17:00-17:30") + people
+  evening = spring(sections, hours: "17:00-17:30")
   with_tool(() => {
     expect run_keeping(sent, "--changed --rounds 0", evening) == CommandResult { stdout: printed }
     expect run_keeping(sent, "--changed --only bookings", evening)
       == run_keeping(sent, "--only bookings", evening)
-    expect_wrong_usage("in --changed", "--changed needs --keep")
   })
 }
 
+test "--changed needs a list too" with scenarios {
+  with_one_family(() => expect_wrong_usage("in --changed", "--changed needs --keep"))
+}
+
 test "--changed reaches whoever is named in Was or Now, but not a namesake" with scenarios {
-  people = """
+  sections = """
+    teacher: Ms Okafor
+      room: A1
     teacher: Mr Bell
       room: A2
     teacher: Rosa
@@ -538,7 +592,7 @@ test "--changed reaches whoever is named in Was or Now, but not a namesake" with
     "17:30-17:40, KIM, Cy, Gone, A4, dina",
   ]
   with_tool(() => {
-    printed = run_keeping(sent, "--changed --pages", with_okafor("17:00-19:00") + people).stdout
+    printed = run_keeping(sent, "--changed --pages", spring(sections)).stdout
     expect printed.split('\u{C}').map(sheet => sheet.lines()[1])[3..] == [
       "Family slip: Jo",
       "Family slip: Kim",
@@ -551,19 +605,8 @@ test "--changed reaches whoever is named in Was or Now, but not a namesake" with
   })
 }
 
-// The first five lines of a file.
-fn arriving_early(minutes: Int, hours: Str = "17:00-19:00") -> Text {
-  "evening: Spring\nhours: {hours}\nminutes: 10\nwalking: 3\narrive early: {minutes}\n"
-}
-
-fn expect_slips(evening: Str, printed: Str) {
-  with_tool(() => {
-    expect run_command("- --only slips", input: evening) == CommandResult { stdout: printed }
-  })
-}
-
 test "a slip says when to arrive for the family's first meeting" with scenarios {
-  people = """
+  sections = """
     teacher: Ms Okafor
       room: A1
       free: 18:20-18:30
@@ -584,11 +627,11 @@ test "a slip says when to arrive for the family's first meeting" with scenarios 
     18:20-18:30  A1    Ms Okafor  Petra
 
     """
-  expect_slips(arriving_early(15) + people, printed)
+  expect_printed("--only slips", spring(sections, arrive_early: 15), printed)
 }
 
 test "nobody is asked to come before the evening opens or they're free" with scenarios {
-  people = """
+  sections = """
     teacher: Ms Okafor
       room: A1
       free: 17:00-17:10
@@ -643,11 +686,11 @@ test "nobody is asked to come before the evening opens or they're free" with sce
     17:40-17:50  Lab   Dr Sato  Ana
 
     """
-  expect_slips(arriving_early(15) + people, printed)
+  expect_printed("--only slips", spring(sections, arrive_early: 15), printed)
 }
 
 test "a break in free time holds an arrival back, but a join doesn't" with scenarios {
-  people = """
+  sections = """
     teacher: Ms Okafor
       room: A1
       free: 17:30-17:40
@@ -690,11 +733,11 @@ test "a break in free time holds an arrival back, but a join doesn't" with scena
     17:30-17:40  A3    Mrs Ito  Awa
 
     """
-  expect_slips(arriving_early(15) + people, printed)
+  expect_printed("--only slips", spring(sections, arrive_early: 15), printed)
 }
 
 test "arriving 0 minutes early gives the first meeting's start" with scenarios {
-  people = """
+  sections = """
     teacher: Ms Okafor
       room: A1
       free: 17:30-17:40
@@ -710,11 +753,11 @@ test "arriving 0 minutes early gives the first meeting's start" with scenarios {
     17:30-17:40  A1    Ms Okafor  Petra
 
     """
-  expect_slips(arriving_early(0) + people, printed)
+  expect_printed("--only slips", spring(sections, arrive_early: 0), printed)
 }
 
 test "arriving a whole day early gives the opening time" with scenarios {
-  people = """
+  sections = """
     teacher: Ms Okafor
       room: A1
       free: 09:30-09:40
@@ -730,11 +773,15 @@ test "arriving a whole day early gives the opening time" with scenarios {
     09:30-09:40  A1    Ms Okafor  Petra
 
     """
-  expect_slips(arriving_early(1440, hours: "08:15-10:00") + people, printed)
+  expect_printed(
+    "--only slips",
+    spring(sections, hours: "08:15-10:00", arrive_early: 1440),
+    printed,
+  )
 }
 
 test "only a slip with a meeting has an arrival, which isn't part of the wait" with scenarios {
-  people = """
+  sections = """
     teacher: Ms Okafor
       room: A1
       free: 17:30-17:40
@@ -813,13 +860,11 @@ test "only a slip with a meeting has an arrival, which isn't part of the wait" w
     17:45-17:55  A2    Mr Bell    Haddad  Nour   Arabic
 
     """
-  with_tool(() => {
-    expect run_command("-", input: arriving_early(10) + people) == CommandResult { stdout: printed }
-  })
+  expect_printed("", spring(sections, arrive_early: 10), printed)
 }
 
 test "with --keep, the arrival follows the first meeting as it now stands" with scenarios {
-  people = """
+  sections = """
     teacher: Ms Okafor
       room: A1
       free: 17:00-19:00
@@ -869,32 +914,29 @@ test "with --keep, the arrival follows the first meeting as it now stands" with 
     18:00-18:10  Linh   Nguyen
 
     """
-  with_tool(() => {
-    expect run_keeping(sent, "--changed", arriving_early(15) + people)
-      == CommandResult { stdout: printed }
-  })
+  expect_printed_keeping(sent, "--changed", spring(sections, arrive_early: 15), printed)
 }
 
 test "a second arrive early line is refused" with scenarios {
-  lines = """
-    arrive early: 10
+  file = """
+    evening: Spring
+      hours: 17:00-19:00
+      minutes: 10
+      walking: 3
+      arrive early: 15
+      arrive early: 10
     teacher: Ms Okafor
       room: A1
       free: 17:30-17:40
     family: Novak
       Petra sees: Ms Okafor
     """
-  with_tool(() => {
-    expect run_command("-", input: arriving_early(15) + lines) == CommandResult {
-      exit_code: 1,
-      stderr: "-: line 6: \"arrive early\" was already given on line 5\n",
-    }
-  })
+  expect_refusal(file, `line 6: "arrive early" was already given on line 5`)
 }
 
 test "a late request holds back a separate household's arrival, so both get a new slip"
     with scenarios {
-  people = """
+  sections = """
     teacher: Ms Okafor
       room: A1
     family: Jo
@@ -904,7 +946,7 @@ test "a late request holds back a separate household's arrival, so both get a ne
       apart from: Jo
       Ana sees: Ms Okafor
     """
-  evening = arriving_early(15) + people
+  evening = spring(sections, arrive_early: 15)
   sent = ["bookings: Spring", "18:00-18:10, Sam, Ana, Ms Okafor, A1"]
   with_tool(() => {
     slips = run_keeping(sent, "--only slips", evening).stdout
@@ -918,7 +960,7 @@ test "a late request holds back a separate household's arrival, so both get a ne
 }
 
 test "a held-back arrival gets its slip printed, but no row and no other sheet" with scenarios {
-  people = """
+  sections = """
     teacher: Ms Okafor
       room: A1
     teacher: Mr Bell
@@ -977,16 +1019,13 @@ test "a held-back arrival gets its slip printed, but no row and no other sheet" 
     17:45-17:55  Ana    Jo
 
     """
-  with_tool(() => {
-    expect run_keeping(sent, "--changed", arriving_early(15) + people)
-      == CommandResult { stdout: printed }
-  })
+  expect_printed_keeping(sent, "--changed", spring(sections, arrive_early: 15), printed)
 }
 
 // Kim has left just in time for Lee, and Pat just as Max becomes free, so only Sam is held back.
 test "a meeting that's moved by hand gets a new slip for the household that it holds back"
     with scenarios {
-  people = """
+  sections = """
     teacher: Ms Okafor
       room: A1
     teacher: Mr Bell
@@ -1043,15 +1082,14 @@ test "a meeting that's moved by hand gets a new slip for the household that it h
     17:30-17:40  A1    Ms Okafor  Ana
 
     """
-  with_tool(() => {
-    expect run_keeping(sent, "--changed", arriving_early(15) + people)
-      == CommandResult { stdout: printed }
-  })
+  expect_printed_keeping(sent, "--changed", spring(sections, arrive_early: 15), printed)
 }
 
 test "commenting out just a family's heading doesn't give its child to the family above"
     with scenarios {
-  lines = """
+  sections = """
+    teacher: Ms Okafor
+      room: A1
     teacher: Mr Bell
       room: A2
     family: Jo
@@ -1062,13 +1100,15 @@ test "commenting out just a family's heading doesn't give its child to the famil
       Bo sees: Mr Bell
     """
   expect_refusal(
-    lines,
+    spring(sections),
     "line 11: this heading is commented out, but line 14 isn't: comment out the whole section",
   )
 }
 
 test "whole sections and other lines can be commented out" with scenarios {
-  lines = """
+  sections = """
+    teacher: Ms Okafor
+      room: A1
     teacher: Mr Bell
       room: A2
     # family: Sam
@@ -1082,16 +1122,19 @@ test "whole sections and other lines can be commented out" with scenarios {
     ## Family: Lee
     ##   Min sees: Mr Bell
     """
-  with_tool(() => {
-    expect run_command("- --only bookings", input: with_okafor("17:00-19:00") + lines)
-      == CommandResult { stdout: "bookings: Spring\n17:30-17:40, Jo, Ana, Ms Okafor, A1\n" }
-  })
+  expect_printed(
+    "--only bookings",
+    spring(sections),
+    "bookings: Spring\n17:30-17:40, Jo, Ana, Ms Okafor, A1\n",
+  )
 }
 
 const how_to_ask = `a family asks for an interpreter with a "language" line`
 
 test "a family's \"interpreter: yes\" doesn't make an interpreter called yes" with scenarios {
-  lines = """
+  sections = """
+    teacher: Ms Okafor
+      room: A1
     teacher: Mr Bell
       room: A2
     family: Jo
@@ -1102,22 +1145,27 @@ test "a family's \"interpreter: yes\" doesn't make an interpreter called yes" wi
       interpreter: yes
       {each("speaks: Spanish", "")}
     """
-  expect_refusal(lines, "line 14: \"yes\" isn't an interpreter's name: {how_to_ask}")
+  expect_refusal(spring(sections), "line 14: \"yes\" isn't an interpreter's name: {how_to_ask}")
 }
 
 test "a family that names its language as its interpreter is told how to ask" with scenarios {
+  sections = """
+    teacher: Ms Okafor
+      room: A1
+    teacher: Mr Bell
+      room: A2
+    family: Sam
+      Bo sees: Mr Bell
+      interpreter: Spanish
+    """
   expect_refusal(
-    "teacher: Mr Bell\nroom: A2\nfamily: Sam\nBo sees: Mr Bell\ninterpreter: Spanish",
+    spring(sections),
     "line 11: this interpreter needs a line for \"speaks\", but {how_to_ask}",
   )
 }
 
 test "a pasted apostrophe doesn't make two people of a teacher who also interprets" with scenarios {
-  file = """
-    evening: Spring
-    hours: 17:00-17:10
-    minutes: 10
-    walking: 3
+  sections = """
     teacher: Ms O'Neil
       room: A1
     teacher: Mr Bell
@@ -1130,12 +1178,9 @@ test "a pasted apostrophe doesn't make two people of a teacher who also interpre
       language: Spanish
       Bo sees: Mr Bell
     """
-  refusal =
-    "-: line 9: Ms O'Neil is also a teacher, so needs separate \"free\" times for each job, "
-      + "with 3 minutes between them to walk\n"
-  with_tool(() => {
-    expect run_command("-", input: file) == CommandResult { exit_code: 1, stderr: refusal }
-  })
+  refusal = "line 9: Ms O'Neil is also a teacher, so needs separate \"free\" times for each job, "
+    + "with 3 minutes between them to walk"
+  expect_refusal(spring(sections, hours: "17:00-17:10"), refusal)
 }
 
 test "a list matches whatever its apostrophes, and the file's spellings are printed"
@@ -1152,7 +1197,5 @@ test "a list matches whatever its apostrophes, and the file's spellings are prin
     """
   sent = ["bookings: St Mary’s", "18:21-18:31, D'Souza, Ana, Ms O‘Neil, Head’s office"]
   list = "bookings: St Mary's\n18:21-18:31, D’Souza, Ana, Ms O'Neil, Head's office\n"
-  with_tool(() => {
-    expect run_keeping(sent, "--only bookings", file) == CommandResult { stdout: list }
-  })
+  expect_printed_keeping(sent, "--only bookings", file, list)
 }

@@ -21,6 +21,11 @@ test "a line that can't be read is named" {
   expect parse(concat(["family: Mu", [0xF1], "oz"])) fails Mistake { line: 1, .. }
 }
 
+test "a line that can't be read is reported before one that has no section" {
+  expect parse("room: A1\nteacher: Bell\nroom A1") fails Mistake { line: 3, .. }
+  expect parse("room: A1\nroom: A2\nteacher: Bell") fails Mistake { line: 1, .. }
+}
+
 test "a field that's missing, repeated or unknown is a mistake" {
   section = parse("teacher: Bell\nRoom: A1\nfree: none\nfree: none")[0]
   expect section.required("room").value == "A1"

@@ -136,6 +136,44 @@ test "a break in free time holds an arrival back, but a join doesn't" {
   expect_printed("--only slips", spring(sections, arrive_early: 15), printed)
 }
 
+test "an arrival is held back until the separation has passed" {
+  file = """
+    evening: Spring
+      hours: 17:00-17:40
+      minutes: 10
+      walking: 3
+      separation: 20
+      arrive early: 15
+    teacher: Ms Okafor
+      room: A1
+    family: Jo
+      free: 17:00-17:10
+      apart from: Sam
+      Ana sees: Ms Okafor
+    family: Sam
+      Ana sees: Ms Okafor
+    """
+  jo = """
+    Spring
+    Family slip: Jo
+    ===============
+    Please arrive at 17:00.
+    Time         Room  Teacher    Child
+    17:00-17:10  A1    Ms Okafor  Ana
+
+    """
+  sam = """
+    Spring
+    Family slip: Sam
+    ================
+    Please arrive at 17:30.
+    Time         Room  Teacher    Child
+    17:30-17:40  A1    Ms Okafor  Ana
+
+    """
+  expect_printed("--only slips --pages", file, "{jo}\u{C}{sam}")
+}
+
 test "arriving 0 minutes early gives the first meeting's start" {
   sections = """
     teacher: Ms Okafor

@@ -1,4 +1,4 @@
-// A first run: who gets a meeting.
+// A first run: who gets a meeting, and when.
 
 import server/scenarios
 import ../main { expect_printed, spring }
@@ -84,4 +84,32 @@ test "a family whose language is none is booked without an interpreter" {
 
     """
   expect_printed("--only slips", spring(sections), printed)
+}
+
+test "steps are counted from the opening time" {
+  file = """
+    evening: Spring
+      hours: 17:03-18:00
+      minutes: 10
+      walking: 3
+      step: 10
+    teacher: Ms Okafor
+      room: A1
+      free: 17:05-17:25
+    teacher: Mr Bell
+      room: A2
+      free: 17:20-17:45
+    family: Jo
+      Ana sees: Mr Bell, Ms Okafor
+    """
+  printed = """
+    Spring
+    Family slip: Jo
+    ===============
+    Time         Room  Teacher    Child  Then
+    17:13-17:23  A1    Ms Okafor  Ana    3 min walk
+    17:33-17:43  A2    Mr Bell    Ana
+
+    """
+  expect_printed("--only slips", file, printed)
 }

@@ -103,6 +103,45 @@ test "a meeting between a separate household's kept ones is booked afresh" {
   expect_printed_keeping(sent, options, spring(sections, hours: "17:00-17:45"), list)
 }
 
+test "requests that are unmet beside a kept meeting each have their reason" {
+  sections = """
+    teacher: Ms Okafor
+      room: A1
+    teacher: Mr Bell
+      room: A2
+    interpreter: Amal
+      speaks: French
+      free: 18:00-19:00
+    family: Khan
+      language: Urdu
+      Zara sees: Mr Bell
+    family: Diallo
+      language: French
+      free: 17:00-17:30
+      Awa sees: Mr Bell
+    family: Jo
+      free: 17:00-17:22
+      Ana sees: Ms Okafor, Mr Bell
+    family: Sam
+      apart from: Jo
+      free: 17:00-17:24
+      Ana sees: Mr Bell
+    """
+  sent = ["bookings: Spring", "17:00-17:10, Jo, Ana, Ms Okafor, A1"]
+  printed = """
+    Spring
+    Requests that need another day
+    ==============================
+    Family  Child  Teacher  Interpreter for  Why
+    Khan    Zara   Mr Bell  Urdu             no interpreter speaks the language
+    Diallo  Awa    Mr Bell  French           no interpreter is there when both can meet
+    Jo      Ana    Mr Bell                   the teacher's gaps clash with the family's other meetings
+    Sam     Ana    Mr Bell                   the only gaps would break a request to attend separately
+
+    """
+  expect_printed_keeping(sent, "--only unmet", spring(sections), printed)
+}
+
 test "kept meetings don't move for a wait or a newcomer, and their case is no change" {
   sections = """
     teacher: Ms Okafor

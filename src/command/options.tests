@@ -68,6 +68,29 @@ test "each failure has its exit code, and prints no sheets" {
   })
 }
 
+test "a repeated option takes its last value" {
+  sections = """
+    teacher: Ms Okafor
+      room: A1
+    family: Jo
+      Ana sees: Ms Okafor
+    """
+  list = "bookings: Spring\r\n# family: Jo\r\n18:21-18:31, Jo, Ana, Ms Okafor, A1\r\n"
+  printed = """
+    Spring
+    Door list: Ms Okafor, A1
+    ========================
+    Time         Child  Family
+    18:21-18:31  Ana    Jo
+
+    """
+  with_tool(() => {
+    write_file("spring.txt", spring(sections))
+    expect run_command("spring.txt --keep - --only slips --only doors", input: list)
+      == CommandResult { stdout: printed }
+  })
+}
+
 test "the list has to be readable, and only one input can be standard input" {
   list = "bookings: Spring\n17:00-17:10, Diaz, Ana, Bell, A1\n"
   with_one_family(() => {

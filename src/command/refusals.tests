@@ -22,6 +22,27 @@ test "a second arrive early line is refused" {
   expect_refusal(file, `line 6: "arrive early" was already given on line 5`)
 }
 
+test "a walk can't be given another time for the way back" {
+  sections = """
+    teacher: Ms Okafor
+      room: A1
+    teacher: Mr Bell
+      room: A2
+    walk: 2
+      from: A1
+      to: A2
+    walk: 4
+      from: A2
+      to: A1
+    family: Jo
+      Ana sees: Ms Okafor
+    """
+  expect_refusal(
+    spring(sections),
+    `line 12: the walk from A2 to A1 was already given a different time`,
+  )
+}
+
 test "5:30 typed for 17:30 is refused" {
   sections = """
     teacher: Ms Okafor
@@ -33,6 +54,22 @@ test "5:30 typed for 17:30 is refused" {
   expect_refusal(
     spring(sections),
     "line 8: 05:30-18:30 starts in the morning: write 17:30 if that was meant, or the opening time",
+  )
+}
+
+test "a family's misspelled line is refused, with all that it could have been" {
+  sections = """
+    teacher: Ms Okafor
+      room: A1
+    family: Jo
+      apart form: Sam
+      Ana sees: Ms Okafor
+    family: Sam
+      Ana sees: Ms Okafor
+    """
+  expect_refusal(
+    spring(sections),
+    `line 8: expected one of free, language, apart from, CHILD sees, but found "apart form"`,
   )
 }
 
@@ -59,6 +96,20 @@ test "an interpreter can't speak none" {
       Ana sees: Ms Okafor
     """
   expect_refusal(spring(sections), `line 8: "none" isn't a language that an interpreter can speak`)
+}
+
+test "two interpreters can't share a name, in any case" {
+  sections = """
+    teacher: Ms Okafor
+      room: A1
+    interpreter: Amal
+      speaks: Arabic
+    interpreter: AMAL
+      speaks: French
+    family: Jo
+      Ana sees: Ms Okafor
+    """
+  expect_refusal(spring(sections), `line 9: interpreter "Amal" is already on line 7`)
 }
 
 test "a pasted apostrophe doesn't make two people of a teacher who also interprets" {

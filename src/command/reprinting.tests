@@ -122,6 +122,37 @@ test "--changed reaches whoever is named in Was or Now, but not a namesake" {
   })
 }
 
+test "a teacher with a new meeting gets her interpreter schedule again too" {
+  sections = """
+    teacher: Ms Okafor
+      room: A1
+    teacher: Ms Vega
+      room: A3
+      free: 18:00-19:00
+    interpreter: Amal
+      speaks: Arabic
+    interpreter: Ms Vega
+      speaks: Spanish
+      free: 17:00-17:57
+    family: Morales
+      language: Spanish
+      Leo sees: Ms Okafor
+    family: Lee
+      free: 18:00-18:10
+      Min sees: Ms Vega
+    """
+  sent = ["bookings: Spring", "17:00-17:10, Morales, Leo, Ms Okafor, A1, Ms Vega"]
+  printed = """
+    Spring
+    Interpreter schedule: Ms Vega
+    =============================
+    Time         Room  Teacher    Family   Child  Language
+    17:00-17:10  A1    Ms Okafor  Morales  Leo    Spanish
+
+    """
+  expect_printed_keeping(sent, "--changed --only interpreters", spring(sections), printed)
+}
+
 test "with --keep, the arrival follows the first meeting as it now stands" {
   sections = """
     teacher: Ms Okafor

@@ -2,10 +2,10 @@
 
 import ./clock { Span }
 import ./evening { Appointment, Evening, RequestId }
-import ./outline { Mistake }
 import ./promises
 import ./schedule { Schedule }
 import ./spelling
+import ./text_file { Mistake }
 
 // The list goes by names, since the evening's file may have been edited by the time it's read.
 pub data Names { family: Text, child: Text, teacher: Text }
@@ -134,7 +134,7 @@ pub fn read_list(file: [u8], evening: Evening) -> List<Line> {
 
   requests = requests_by_key(evening)
   var lines = List<Line>(), line_numbers = Map<Names, Int>(), has_heading = false
-  outline.for_each_line(file, (text, number) => {
+  text_file.for_each_line(file, (text, number) => {
     invariant promises.is_list_for(evening, lines)
     invariant every key, id in requests {
       line_numbers.has(key) or every line in lines { line.request != id }

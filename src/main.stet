@@ -3,11 +3,11 @@ import io
 import system
 import ./bookings { Line }
 import ./changes { Change, Owners }
-import ./outline { Mistake }
 import ./planner
 import ./reader
 import ./schedule { Schedule }
 import ./sheets
+import ./text_file { Mistake }
 
 // Books a parent evening's meetings, and prints its sheets.
 data Options {

@@ -1,11 +1,7 @@
-// The layout of the office's file: lines of the form `key: value`, in sections. This module knows
+// The layout of the evening's file: lines of the form `key: value`, in sections. This module knows
 // nothing of what they mean.
 
-import unicode
-import ./spelling
-
-// Something in the file that the office has to correct.
-pub data Mistake { line: Int, message: Text }
+import ./text_file { Mistake }
 
 pub data Field { line: Int, key: Text, value: Text }
 
@@ -55,26 +51,6 @@ pub fn Section.allow_only(self, keys: [Str]) {
   }
 }
 
-// A "#" begins a comment, unless it's a number sign, as in "Room #4".
-fn has_comment(text: Str) -> Bool {
-  text.split('#').list()[1..].any(after => after.get(0) is not some('0'..='9'))
-}
-
-fn is_comment(text: Str) -> Bool { text.starts_with("#") }
-
-fn check_characters(text: Str, line: Int) {
-  if text.char_list().any(character => character.is_unsafe_to_print()) {
-    fail Mistake { line, message: "there's a control character in this line" }
-  }
-
-  if has_comment(text) {
-    fail Mistake {
-      line,
-      message: `a comment needs its own line, and any other "#" a digit after it`,
-    }
-  }
-}
-
 fn parse_field(text: Str, line: Int) -> Field {
   (key, some(value)) = text.cut(':') else fail Mistake { line, message: "expected \"key: value\"" }
   if value.is_blank() {
@@ -82,34 +58,6 @@ fn parse_field(text: Str, line: Int) -> Field {
   }
 
   Field { line, key: key.trim(), value: value.trim() }
-}
-
-// These come with text that's pasted from a word processor. They end a line, but editors don't
-// count them in their line numbers.
-fn is_pasted_break(character: Char) -> Bool {
-  character is '\u{B}' | '\u{C}' | '\u{85}' | '\u{2028}' | '\u{2029}'
-}
-
-// Passes on each line that isn't blank, tidied, and with its number.
-fn for_each_line_or_comment(file: [u8], handle: fn(Str, Int) fails Mistake) {
-  plain = file.replace("\r\n", "\n").replace("\r", "\n")
-  for index, bytes in plain.split('\n').list() {
-    line = index + 1
-    decoded = bytes.utf8() else fail Mistake { line, message: "the file has to be saved as UTF-8" }
-    for typed in unicode.split_where(decoded, is_pasted_break) {
-      text = spelling.tidy(typed)
-      if text.is_empty() { continue }
-      if not is_comment(text) { check_characters(text, line) }
-      handle(text, line)
-    }
-  }
-}
-
-// The same, but without the comments.
-pub fn for_each_line(file: [u8], handle: fn(Str, Int) fails Mistake) {
-  for_each_line_or_comment(file, (text, line) => {
-    if not is_comment(text) { handle(text, line) }
-  })
 }
 
 fn kind_begun_by(key: Str) -> Kind? { Kind.from_name(key.lower_ascii()) }
@@ -124,8 +72,8 @@ const comment_marks = ascii_set("# ")
 // A heading can't be commented out without its lines, since they would join the section above.
 fn parse_lines(file: [u8]) -> List<Field> {
   var fields = List<Field>(), commented_heading: Int? = none
-  for_each_line_or_comment(file, (text, line) => {
-    if is_comment(text) {
+  text_file.for_each_line_or_comment(file, (text, line) => {
+    if text_file.is_comment_line(text) {
       if is_heading(text.trim_start_chars(comment_marks)) { commented_heading = line }
       return
     }

@@ -6,8 +6,9 @@ import ./evening {
   TeacherId,
 }
 import ./meaning
-import ./outline { Field, Kind, Mistake, Section }
+import ./outline { Field, Kind, Section }
 import ./spelling
+import ./text_file { Mistake }
 
 const default_separation = 5
 

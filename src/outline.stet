@@ -60,45 +60,47 @@ fn parse_field(text: Str, line: Int) -> Field {
   Field { line, key: key.trim(), value: value.trim() }
 }
 
-fn kind_begun_by(key: Str) -> Kind? { Kind.from_name(key.lower_ascii()) }
-
-fn is_heading(text: Str) -> Bool {
-  (key, some(value)) = text.cut(':') else return false
-  kind_begun_by(key.trim()) is not none and not value.is_blank()
+// If the text is a heading, returns its section, which has no fields yet.
+fn section_begun_by(text: Str, line: Int) -> Section? {
+  (key, some(value)) = text.cut(':') else return none
+  kind = try Kind.from_name(key.trim().lower_ascii())
+  if value.is_blank() { return none }
+  Section { kind, heading: Field { line, key: key.trim(), value: value.trim() }, fields: [] }
 }
 
 const comment_marks = ascii_set("# ")
 
-// A heading can't be commented out without its lines, since they would join the section above.
-fn parse_lines(file: [u8]) -> List<Field> {
-  var fields = List<Field>(), commented_heading: Int? = none
-  text_file.for_each_line_or_comment(file, (text, line) => {
-    if text_file.is_comment_line(text) {
-      if is_heading(text.trim_start_chars(comment_marks)) { commented_heading = line }
-      return
-    }
-
-    if commented_heading.take() is some(comment) and not is_heading(text) {
-      problem = "this heading is commented out, but line {line} isn't"
-      fail Mistake { line: comment, message: "{problem}: comment out the whole section" }
-    }
-
-    fields.push(parse_field(text, line))
-  })
-
-  fields
+// A heading can't be commented out without its fields, since they would join the section above.
+fn half_commented_section(heading_line: Int, field_line: Int) -> Mistake {
+  problem = "this heading is commented out, but line {field_line} isn't"
+  Mistake { line: heading_line, message: "{problem}: comment out the whole section" }
 }
 
+// The nearest heading above a field, which decides what becomes of it.
+type HeadingAbove = missing | live | commented_out(line: Int)
+
 pub fn parse(file: [u8]) -> List<Section> {
-  var sections = List<Section>()
-  for field in parse_lines(file) {
-    if kind_begun_by(field.key) is some(kind) {
-      sections.push(Section { kind, heading: field, fields: [] })
-    } else if sections.is_empty() {
-      fail field.mistake("expected a section, such as \"evening: Spring parent evening\"")
-    } else {
-      sections[sections.size - 1].fields.push(field)
+  var sections = List<Section>(), strays = List<Field>(), above = HeadingAbove.missing
+  text_file.for_each_line_or_comment(file, (text, line) => {
+    is_comment = text_file.is_comment_line(text)
+    match section_begun_by(text.trim_start_chars(comment_marks), line) {
+      some(_) if is_comment => above = :commented_out(line)
+      some(section) => {
+        sections.push(section)
+        above = :live
+      }
+      none if is_comment => {}
+      none => match above {
+        :missing => strays.push(parse_field(text, line))
+        :live => sections[sections.size - 1].fields.push(parse_field(text, line))
+        :commented_out(heading_line) => fail half_commented_section(heading_line, line)
+      }
     }
+  })
+
+  // This waits until the end, since any other mistake in the layout is reported first.
+  if strays.first() is some(stray) {
+    fail stray.mistake("expected a section, such as \"evening: Spring parent evening\"")
   }
 
   sections

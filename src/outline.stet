@@ -12,6 +12,14 @@ pub data Section { kind: Kind, heading: Field, fields: List<Field> }
 
 pub fn Field.mistake(self, message: Str) -> Mistake { Mistake { line: @line, message } }
 
+pub fn Field.has_key_in(self, keys: [Str]) -> Bool {
+  keys.any(key => @key.equals_no_case_ascii(key))
+}
+
+pub fn Field.unexpected(self, expected: [Str]) -> Mistake {
+  @mistake("expected one of {expected.join(", ")}, but found \"{@key}\"")
+}
+
 // The value's parts between commas.
 pub fn Field.items(self) -> List<Str> {
   items = @value.split(',').map(item => item.trim())
@@ -45,9 +53,7 @@ pub fn Section.required(self, key: Str) -> Field {
 // Refuses any other key, so that a misspelled line isn't silently ignored.
 pub fn Section.allow_only(self, keys: [Str]) {
   for field in @fields {
-    if not keys.any(key => field.key.equals_no_case_ascii(key)) {
-      fail field.mistake("expected one of {keys.join(", ")}, but found \"{field.key}\"")
-    }
+    if not field.has_key_in(keys) { fail field.unexpected(keys) }
   }
 }
 

@@ -13,11 +13,14 @@ import ./text_file { Mistake }
 const default_separation = 5
 
 // Numbers the names of one kind of thing in the order they were added, ignoring their case.
-type Names { noun: Text, typed: List<Text> = [], positions: Map<Text, Size> = Map() }
+type NameTable { noun: Text, typed: List<Text> = [], positions: Map<Text, Size> = Map() }
   claim every at, name in @typed { @positions.get(spelling.name_key(name)) == at }
   claim every key, at in @positions { at < @typed.size and spelling.name_key(@typed[at]) == key }
 
-fn Names.find_or_add(edit self, name: Str) -> Size {
+// `noun` is what a mistake calls one of these things.
+fn NameTable.new(noun: Str) -> NameTable { NameTable { noun } }
+
+fn NameTable.find_or_add(edit self, name: Str) -> Size {
   claim result < @typed.size and meaning.is_same_name(name, @typed[result])
   claim (old @typed).is_prefix_of(@typed)
   claim @typed == old @typed or (@typed == old @typed + [name] and result == old @typed.size)
@@ -27,7 +30,7 @@ fn Names.find_or_add(edit self, name: Str) -> Size {
   position
 }
 
-fn Names.find(self, name: Str, field: Field) -> Size {
+fn NameTable.find(self, name: Str, field: Field) -> Size {
   claim if succeeds {
     result < @typed.size
       and every at, typed in @typed { (at == result) == meaning.is_same_name(name, typed) }
@@ -38,7 +41,7 @@ fn Names.find(self, name: Str, field: Field) -> Size {
 }
 
 // The position of each name in the field's list.
-fn Names.find_all(self, field: Field) -> List<Size> {
+fn NameTable.find_all(self, field: Field) -> List<Size> {
   claim if succeeds {
     every at in result { at < @typed.size }
   }
@@ -50,19 +53,39 @@ fn Names.find_all(self, field: Field) -> List<Size> {
   field.items().map(name => @find(name, field))
 }
 
-// The sections' names, which have to differ, or two people would get the same sheet.
-fn names_of(noun: Str, sections: [Section]) -> Names {
+// The sections' names have to differ, or two people would get the same sheet.
+fn refuse_repeats(sections: [Section]) {
+  claim if succeeds {
+    meaning.has_no_repeats(sections.map(section => section.heading.value))
+  }
+
+  var seen = Map<Text, Size>()
+  for index, section in sections {
+    invariant every at, done in sections[..index] {
+      seen.get(spelling.name_key(done.heading.value)) == at
+    }
+
+    first = seen.get_or_insert(spelling.name_key(section.heading.value), index)
+    if first != index {
+      earlier = sections[first].heading
+      person = "{section.kind.name} \"{earlier.value}\""
+      fail section.heading.mistake("{person} is already on line {earlier.line}")
+    }
+  }
+}
+
+// Each name gets its section's position, so a repeated one is refused.
+fn NameTable.of_headings(noun: Str, sections: [Section]) -> NameTable {
   claim if succeeds {
     result.typed == sections.map(section => section.heading.value)
   }
 
-  var names = Names { noun }
+  refuse_repeats(sections)
+  var names = NameTable.new(noun)
   for index, section in sections {
-    position = names.find_or_add(section.heading.value)
-    if position != index {
-      earlier = sections[position].heading
-      fail section.heading.mistake("{noun} \"{earlier.value}\" is already on line {earlier.line}")
-    }
+    invariant names.typed == sections[..index].map(done => done.heading.value)
+
+    _ = names.find_or_add(section.heading.value)
   }
 
   names
@@ -129,7 +152,12 @@ fn read_name(field: Field) -> Text {
   field.value
 }
 
-fn read_teacher(section: Section, hours: Span, usual_length: Length, edit rooms: Names) -> Teacher {
+fn read_teacher(
+  section: Section,
+  hours: Span,
+  usual_length: Length,
+  edit rooms: NameTable,
+) -> Teacher {
   claim (old rooms.typed).is_prefix_of(rooms.typed)
   claim if succeeds {
     meaning.gives_teacher(section, hours, usual_length, rooms.typed, result)
@@ -152,7 +180,7 @@ fn read_teachers(
   sections: [Section],
   hours: Span,
   usual_length: Length,
-  edit rooms: Names,
+  edit rooms: NameTable,
 ) -> List<Teacher> {
   claim if succeeds {
     meaning.gives_teachers(sections, hours, usual_length, rooms.typed, result)
@@ -168,7 +196,7 @@ fn read_teachers(
   teachers
 }
 
-fn language_ids(names: [Str], edit languages: Names) -> List<LanguageId> {
+fn language_ids(names: [Str], edit languages: NameTable) -> List<LanguageId> {
   claim (old languages.typed).is_prefix_of(languages.typed) and result.size == names.size
   claim every at, id in result { meaning.is_named(languages.typed, Int(id), names[at]) }
 
@@ -186,7 +214,7 @@ fn language_ids(names: [Str], edit languages: Names) -> List<LanguageId> {
 const answers = ["yes", "no", "none", "needed"]
 const how_to_ask = `a family asks for an interpreter with a "language" line`
 
-fn read_interpreter(section: Section, hours: Span, edit languages: Names) -> Interpreter {
+fn read_interpreter(section: Section, hours: Span, edit languages: NameTable) -> Interpreter {
   claim (old languages.typed).is_prefix_of(languages.typed)
   claim if succeeds {
     meaning.gives_interpreter(section, hours, languages.typed, result)
@@ -212,7 +240,11 @@ fn read_interpreter(section: Section, hours: Span, edit languages: Names) -> Int
   }
 }
 
-fn read_interpreters(sections: [Section], hours: Span, edit languages: Names) -> List<Interpreter> {
+fn read_interpreters(
+  sections: [Section],
+  hours: Span,
+  edit languages: NameTable,
+) -> List<Interpreter> {
   claim if succeeds {
     meaning.gives_interpreters(sections, hours, languages.typed, result)
   }
@@ -229,7 +261,7 @@ fn read_interpreters(sections: [Section], hours: Span, edit languages: Names) ->
   }
 
   // This comes last, so that a second "interpreter: yes" isn't reported as just a repeated name.
-  _ = names_of("interpreter", sections)
+  refuse_repeats(sections)
   interpreters
 }
 
@@ -239,16 +271,21 @@ fn child_named_by(field: Field) -> Str? {
   if verb.equals_no_case_ascii("sees") { child } else { none }
 }
 
-fn read_family(section: Section, hours: Span, edit languages: Names) -> Family {
+const family_keys: List<Str> = ["free", "language", "apart from"]
+
+fn read_family(section: Section, hours: Span, edit languages: NameTable) -> Family {
   claim (old languages.typed).is_prefix_of(languages.typed)
   claim if succeeds {
     meaning.gives_family(section, hours, languages.typed, result)
   }
 
-  details = section.fields.filter(field => child_named_by(field) is none)
-  Section { ..section, fields: details }.allow_only([
-    "free", "language", "apart from", "CHILD sees",
-  ])
+  for field in section.fields {
+    if child_named_by(field) is none and not field.has_key_in(family_keys) {
+      // A request's key varies with the child, so the message gives its form.
+      fail field.unexpected(family_keys + ["CHILD sees"])
+    }
+  }
+
   language = section.optional("language").map(field => read_name(field))
   Family {
     name: read_name(section.heading),
@@ -261,7 +298,7 @@ fn read_family(section: Section, hours: Span, edit languages: Names) -> Family {
   }
 }
 
-fn read_requests(section: Section, family: FamilyId, teachers: Names) -> List<Request> {
+fn read_requests(section: Section, family: FamilyId, teachers: NameTable) -> List<Request> {
   claim if succeeds { meaning.has_each_once(result) }
   claim if succeeds { meaning.has_one_child_each(result) }
   claim if succeeds {
@@ -314,7 +351,7 @@ fn read_requests(section: Section, family: FamilyId, teachers: Names) -> List<Re
 fn read_separate(
   section: Section,
   family: FamilyId,
-  families: Names,
+  families: NameTable,
 ) -> List<(FamilyId, FamilyId)> {
   claim if succeeds {
     every pair: (FamilyId, FamilyId) {
@@ -340,8 +377,8 @@ data Households {
 fn read_households(
   sections: [Section],
   hours: Span,
-  teachers: Names,
-  edit languages: Names,
+  teachers: NameTable,
+  edit languages: NameTable,
 ) -> Households {
   claim (old languages.typed).is_prefix_of(languages.typed)
   claim if succeeds {
@@ -357,7 +394,7 @@ fn read_households(
     meaning.has_no_repeats(result.families.map(family => family.name))
   }
 
-  names = names_of("family", sections)
+  names = NameTable.of_headings("family", sections)
   var families = List<Family>(), requests = List<Request>()
   var separate = List<(FamilyId, FamilyId)>()
   for index, section in sections {
@@ -404,7 +441,7 @@ spec fn is_updated(
 }
 
 // Each "walk" section gives the time, both ways, between its "from" rooms and its "to" rooms.
-fn read_walk(section: Section, names: Names, edit given: Walks) {
+fn read_walk(section: Section, names: NameTable, edit given: Walks) {
   claim if succeeds {
     every b, other in names.typed {
       every a, one in names.typed[..b] {
@@ -449,7 +486,7 @@ fn read_walk(section: Section, names: Names, edit given: Walks) {
   }
 }
 
-fn read_rooms(names: Names, usual_walk: Minutes, sections: [Section]) -> List<Room> {
+fn read_rooms(names: NameTable, usual_walk: Minutes, sections: [Section]) -> List<Room> {
   claim if succeeds { result.map(room => room.name) == names.typed }
   claim if succeeds { meaning.gives_walks(sections, usual_walk, result) }
 
@@ -490,7 +527,7 @@ fn check_second_jobs(
 
   for at, interpreter in interpreters {
     for teacher in teachers {
-      if spelling.name_key(teacher.name) != spelling.name_key(interpreter.name) { continue }
+      if not spelling.is_same_name(teacher.name, interpreter.name) { continue }
       walk = rooms[Int(teacher.room)].walks.max() else panic("a room has a walk to itself")
       has_time = teacher.free.all(teaching => {
         interpreter.free.all(helping => {
@@ -540,8 +577,8 @@ fn read_sections(sections: [Section]) -> Evening {
   arrive_early = settings.optional("arrive early").map(field => read_minutes(field))
 
   teacher_sections = of_kind(sections, :teacher)
-  teacher_names = names_of("teacher", teacher_sections)
-  var room_names = Names { noun: "teacher's room" }, languages = Names { noun: "language" }
+  teacher_names = NameTable.of_headings("teacher", teacher_sections)
+  var room_names = NameTable.new("teacher's room"), languages = NameTable.new("language")
   teachers = read_teachers(teacher_sections, hours, usual_length, edit room_names)
   rooms = read_rooms(room_names, usual_walk, of_kind(sections, :walk))
   interpreters = read_interpreters(of_kind(sections, :interpreter), hours, edit languages)
@@ -590,7 +627,7 @@ pub fn read_evening(file: [u8]) -> Evening {
   read_sections(outline.parse(file))
 }
 
-proof fn has_no_repeats(names: Names) { claim meaning.has_no_repeats(names.typed) }
+proof fn has_no_repeats(names: NameTable) { claim meaning.has_no_repeats(names.typed) }
 
 // A family can add a language that nobody speaks, which leaves the interpreters' as they were.
 proof fn more_languages(

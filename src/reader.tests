@@ -1,11 +1,12 @@
 import random
 import unicode
+import ./evening { Family, FamilyId, LanguageId, Request, Room, RoomId, Teacher, TeacherId }
 import ./samples
 
 // The first five lines of each file below.
 const settings = "evening: Spring\nhours: 17:00-19:00\nminutes: 10\nwalking: 3\n\n"
 
-const staff = """
+const three_teachers = """
   teacher: Ms Okafor
     room: A1
   teacher: Mr Bell
@@ -21,7 +22,7 @@ const staff = """
 fn span(text: Str) -> Span { clock.parse_span(text) else panic("not a span") }
 
 test "reads teachers, with their free times joined and cut to the evening" {
-  read = read_evening(settings + staff)
+  read = read_evening(settings + three_teachers)
   expect (read.title, read.hours, read.step, read.separation)
     == ("Spring", span("17:00-19:00"), 1, 5)
   expect read.teachers == [
@@ -48,14 +49,14 @@ test "reads how early to arrive, where 0 isn't the same as no line" {
 }
 
 test "a walk holds both ways, and other rooms are the usual walk apart" {
-  read = read_evening(settings + "walk: 1\nfrom: A1, A2\nto: a2, a1\n" + staff)
+  read = read_evening(settings + "walk: 1\nfrom: A1, A2\nto: a2, a1\n" + three_teachers)
   expect read.rooms == [
     Room { name: "A1", walks: [0, 3, 1] },
     Room { name: "Gym", walks: [3, 0, 3] },
     Room { name: "A2", walks: [1, 3, 0] },
   ]
 
-  one_way = read_evening(settings + "walk: 7\nfrom: Gym\nto: A1\n" + staff)
+  one_way = read_evening(settings + "walk: 7\nfrom: Gym\nto: A1\n" + three_teachers)
   expect one_way.rooms.map(room => room.walks) == [[0, 7, 3], [7, 0, 3], [3, 3, 0]]
 }
 
@@ -72,7 +73,7 @@ test "reads families, their requests and their needs" {
     interpreter: Amal
       speaks: French, Arabic
     """
-  read = read_evening(settings + staff + people)
+  read = read_evening(settings + three_teachers + people)
   expect read.languages == ["French", "Arabic"]
   expect read.interpreters
     == [Interpreter { name: "Amal", languages: [LanguageId(0), LanguageId(1)], free: [read.hours] }]
@@ -89,9 +90,9 @@ test "reads families, their requests and their needs" {
   expect read.separate == [(FamilyId(0), FamilyId(1))]
 }
 
-// The lines go between the settings and the staff, so the first of them is line 6.
+// The lines go between the settings and the teachers, so the first of them is line 6.
 fn mistake_in(lines: Str) -> Text {
-  _ = read_evening("{settings}{lines}\n{staff}") catch e { return "{e.line}: {e.message}" }
+  _ = read_evening("{settings}{lines}\n{three_teachers}") catch e { return "{e.line}: {e.message}" }
   "accepted"
 }
 
@@ -142,7 +143,7 @@ test "a line after a carriage return or a word processor's line break isn't lost
   line_break = each("\r", "\u{B}", "\u{2028}")
   people = "family: Jo\nEl sees: Mr Bell\n# twins{line_break}Al sees: Mr Bell\n"
     + "family: Sam{line_break}apart from: Jo\nEl sees: Ms Okafor"
-  read = read_evening(settings + staff + people)
+  read = read_evening(settings + three_teachers + people)
   expect read.separate == [(FamilyId(1), FamilyId(0))]
   expect read.requests.map(request => request.child) == ["El", "Al", "El"]
 }
@@ -164,7 +165,7 @@ test "an invisible character doesn't make a second room, language or teacher" {
   unseen = each("\u{200B}", "\u{AD}", "\u{FEFF}")
   people = "teacher: Cox\nroom: Gym{unseen}\nwalk: 8\nfrom: Gym\nto: A1\n"
     + "interpreter: Amal\nspeaks: Arabic\nfamily: Haddad\nlanguage: Arabic{unseen}\nNour sees: Cox"
-  read = read_evening(settings + staff + people)
+  read = read_evening(settings + three_teachers + people)
   expect read.walk(read.teachers[0].room, read.teachers[3].room) == 8
   expect read.families[0].language == read.interpreters[0].languages[0]
   expect mistake_in("teacher: Mr Bell{unseen}\nroom: A1")

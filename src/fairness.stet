@@ -4,6 +4,7 @@
 import ./evening { Appointment, Evening, FamilyId, Request, RequestId }
 import ./gaps
 import ./rules
+import ./subsets
 
 pub fn is_fair(evening: Evening, meetings: [Appointment], kept: [Appointment]) -> Bool {
   proved require rules.is_valid(evening, meetings) and rules.is_full(evening, meetings)
@@ -12,7 +13,7 @@ pub fn is_fair(evening: Evening, meetings: [Appointment], kept: [Appointment]) -
   // A kept meeting, or a family's only one, is never given up. That alone rules out most requests,
   // and quickly.
   fixed = fixed_meetings(meetings, kept)
-  proof filtering_keeps_the_rules(evening, meetings, fixed)
+  proof subsets.filtering_keeps_the_rules(evening, meetings, fixed)
   for id: RequestId, request in evening.requests {
     invariant every giver: FamilyId, fewer: List<Appointment>, extra: Appointment {
       if Int(extra.request) < Int(id) { not lets_in(evening, meetings, kept, giver, fewer, extra) }
@@ -23,7 +24,7 @@ pub fn is_fair(evening: Evening, meetings: [Appointment], kept: [Appointment]) -
       prove every giver: FamilyId, fewer: List<Appointment>, extra: Appointment {
         if extra.request == id { not lets_in(evening, meetings, kept, giver, fewer, extra) }
       } by {
-        fits_among_fewer(evening, fewer, fixed, extra)
+        subsets.fits_among_fewer(evening, fewer, fixed, extra)
       }
 
       continue
@@ -49,16 +50,9 @@ spec fn lets_in(
     and rules.is_valid(evening, fewer + [extra])
 }
 
-// Some of the meetings, and none of them twice.
-spec fn is_part(part: [Appointment], meetings: [Appointment]) -> Bool {
-  (every meeting in part { meetings.has(meeting) }) and every i in 0..part.size {
-    every j in 0..i { part[i] != part[j] }
-  }
-}
-
 fn fixed_meetings(meetings: [Appointment], kept: [Appointment]) -> List<Appointment> {
-  proved require is_part(meetings, meetings)
-  claim is_part(result, meetings)
+  proved require subsets.is_part(meetings, meetings)
+  claim subsets.is_part(result, meetings)
   claim every giver: FamilyId, fewer: List<Appointment> {
     if rules.gives_way(meetings, kept, giver, fewer) {
       every meeting in result { fewer.has(meeting) }
@@ -102,14 +96,14 @@ fn fits_beside(
   fewest = meetings.filter(
     meeting => meeting.family != retained.family or meeting == retained or kept.has(meeting)
   )
-  proof filtering_keeps_the_rules(evening, meetings, fewest)
+  proof subsets.filtering_keeps_the_rules(evening, meetings, fewest)
   prove every fewer: List<Appointment>, extra: Appointment {
     if rules.is_valid(evening, fewer + [extra])
         and (every meeting in fewest { fewer.has(meeting) }) {
       rules.is_valid(evening, fewest + [extra])
     }
   } by {
-    fits_among_fewer(evening, fewer, fewest, extra)
+    subsets.fits_among_fewer(evening, fewer, fewest, extra)
   }
 
   gaps.has_gap(evening, fewest, id)
@@ -138,7 +132,7 @@ fn could_make_room(
   }
 
   rivals = meetings.filter(meeting => is_rival(evening, evening.requests[id], meeting))
-  proof filtering_keeps_the_rules(evening, meetings, rivals)
+  proof subsets.filtering_keeps_the_rules(evening, meetings, rivals)
   for at, retained in meetings {
     invariant every done in meetings[..at] {
       every fewer: List<Appointment>, extra: Appointment {
@@ -174,30 +168,6 @@ fn could_make_room(
   }
 
   false
-}
-
-pub proof fn filtering_keeps_the_rules(
-  evening: Evening,
-  meetings: [Appointment],
-  part: [Appointment],
-) {
-  require rules.is_valid(evening, meetings) and is_part(part, meetings)
-
-  claim rules.is_valid(evening, part)
-}
-
-pub proof fn fits_among_fewer(
-  evening: Evening,
-  meetings: [Appointment],
-  fewer: [Appointment],
-  extra: Appointment,
-) {
-  require rules.is_valid(evening, fewer)
-
-  claim if rules.is_valid(evening, meetings + [extra])
-      and every meeting in fewer { meetings.has(meeting) } {
-    rules.is_valid(evening, fewer + [extra])
-  }
 }
 
 // Any other family's meetings weren't in the way, so the schedule would have had a gap already.

@@ -3,9 +3,9 @@
 
 import ./bookings { Line }
 import ./evening { Appointment, Evening }
-import ./fairness
 import ./meaning
 import ./rules
+import ./subsets
 
 // The meeting is for the line's request, and has its time, its room and its interpreter, or none.
 pub spec fn is_as_listed(evening: Evening, line: Line, meeting: Appointment) -> Bool {
@@ -52,13 +52,13 @@ pub proof fn kept_among_more(
 
   spec few_listed = fewer.filter(other => is_listed(evening, sent, other))
   spec more_listed = more.filter(other => is_listed(evening, sent, other))
-  fairness.filtering_keeps_the_rules(evening, fewer, few_listed)
+  subsets.filtering_keeps_the_rules(evening, fewer, few_listed)
   prove every extra: Appointment {
     if rules.is_valid(evening, more_listed + [extra]) {
       rules.is_valid(evening, few_listed + [extra])
     }
   } by {
-    fairness.fits_among_fewer(evening, more_listed, few_listed, extra)
+    subsets.fits_among_fewer(evening, more_listed, few_listed, extra)
   }
 }
 

@@ -1,9 +1,7 @@
 // How a schedule differs from the list that the office has handed out slips for.
 
-import ./arrival
 import ./bookings { Line, Meeting, Names }
-import ./clock { Time }
-import ./evening { Appointment, Evening, FamilyId, RequestId }
+import ./evening { Appointment, Evening, RequestId }
 import ./promises
 import ./schedule { Schedule }
 import ./spelling
@@ -107,72 +105,4 @@ pub fn since(sent: [Line], schedule: Schedule) -> List<Change> {
   }
 
   changed + withdrawn
-}
-
-// Whose sheets to print. The sets hold names' keys. A teacher who also interprets is one person,
-// but a family that has a teacher's name isn't that teacher.
-pub type Owners = everyone | named(families: Set<Text>, staff: Set<Text>)
-
-pub fn Owners.has_family(self, name: Str) -> Bool {
-  :named(families, _) = self else return true
-  families.has(spelling.name_key(name))
-}
-
-pub fn Owners.has_staff(self, name: Str) -> Bool {
-  :named(_, staff) = self else return true
-  staff.has(spelling.name_key(name))
-}
-
-// Everyone who is named in the changes, and each family whose arrival is held back. The list
-// doesn't record arrivals, so that family's slip at home may be too early even if nothing has
-// changed.
-pub fn to_reprint(changes: [Change], schedule: Schedule) -> Owners {
-  claim every id: FamilyId, family in schedule.evening.families {
-    if clock.is_spaced(family.free) and arrival.could_come_too_soon(schedule, id) {
-      result.has_family(family.name)
-    }
-  }
-
-  var families = Set<Text>(), staff = Set<Text>()
-  for change in changes {
-    _ = families.add(spelling.name_key(change.names().family))
-    _ = staff.add(spelling.name_key(change.names().teacher))
-    if change.was()?.meeting?.interpreter is some(name) { _ = staff.add(spelling.name_key(name)) }
-    if change.now()?.meeting?.interpreter is some(name) { _ = staff.add(spelling.name_key(name)) }
-  }
-
-  for id: FamilyId, family in schedule.evening.families {
-    if arrival.is_held_back(schedule, id) { _ = families.add(spelling.name_key(family.name)) }
-  }
-
-  :named(families, staff)
-}
-
-// The harm that leaving a slip out must never do. A family that gets a new slip comes when that
-// says. Any other holds one from a run in which it had the same meetings, but anyone could have had
-// others.
-pub proof fn old_slips_bring_no_separate_households_together(
-  changes: [Change],
-  schedule: Schedule,
-  one: FamilyId,
-  other: FamilyId,
-  ours: Time,
-  theirs: Time,
-  minute: Int,
-) {
-  require schedule.evening.separate.has((one, other))
-
-  claim if to_reprint(changes, schedule) returns reprinted
-      and schedule.evening.families.get(Int(one)) is some(us)
-      and schedule.evening.families.get(Int(other)) is some(them)
-      and clock.is_spaced(us.free)
-      and clock.is_spaced(them.free)
-      and (arrival.time_for(schedule, one) == ours
-        or (not reprinted.has_family(us.name) and arrival.could_arrive_alone(schedule, one, ours)))
-      and (arrival.time_for(schedule, other) == theirs
-        or (not reprinted.has_family(them.name)
-          and arrival.could_arrive_alone(schedule, other, theirs))) {
-    not (arrival.is_there(schedule, one, ours, minute)
-      and arrival.is_there(schedule, other, theirs, minute))
-  }
 }

@@ -2,9 +2,10 @@ import cli
 import io
 import system
 import ./bookings { Line }
-import ./changes { Change, Owners }
+import ./changes { Change }
 import ./planner
 import ./reader
+import ./reprints { Owners }
 import ./schedule { Schedule }
 import ./sheets
 import ./text_file { Mistake }
@@ -51,7 +52,7 @@ fn sheets_of(schedule: Schedule, rows: [Change], owners: Owners, part: Part) -> 
 fn printout(schedule: Schedule, sent: [Line], options: Options) -> Text {
   form_feed = "\u{C}"
   rows = if options.keep is none { [] } else { changes.since(sent, schedule) }
-  owners = if options.changed { changes.to_reprint(rows, schedule) } else { Owners.everyone }
+  owners = if options.changed { reprints.choose(rows, schedule) } else { Owners.everyone }
 
   Part.all
     .filter(part => is_printed(part, options))

@@ -3,10 +3,11 @@
 import unicode
 import ./arrival
 import ./bookings { Line }
-import ./changes { Change, Owners }
+import ./changes { Change }
 import ./clock
 import ./evening { Appointment, Evening, FamilyId, InterpreterId, TeacherId }
 import ./reasons
+import ./reprints { Owners }
 import ./schedule { Schedule }
 import ./timetable
 

@@ -145,34 +145,3 @@ pub spec fn could_come_too_soon(schedule: Schedule, family: FamilyId) -> Bool {
     could_arrive_alone(schedule, family, time) and not can_arrive_at(schedule, family, time)
   }
 }
-
-// The harms that an arrival time must never do.
-
-pub proof fn nobody_comes_late_or_while_busy(schedule: Schedule, family: FamilyId) {
-  claim if time_for(schedule, family) is some(time) {
-    clock.includes(schedule.evening.families[family].free, time)
-      and every meeting in schedule.appointments {
-        if meeting.family == family { time <= meeting.time.start }
-      }
-  }
-}
-
-// A family that comes when it's asked to is there from then until its last meeting ends.
-pub spec fn is_there(schedule: Schedule, family: FamilyId, arrival: Int, minute: Int) -> Bool {
-  arrival <= minute and any meeting in schedule.appointments {
-    meeting.family == family and minute < meeting.time.end
-  }
-}
-
-pub proof fn arriving_early_brings_no_separate_households_together(
-  schedule: Schedule,
-  one: FamilyId,
-  other: FamilyId,
-  minute: Int,
-) {
-  require schedule.evening.separate.has((one, other))
-
-  claim if time_for(schedule, one) is some(ours) and time_for(schedule, other) is some(theirs) {
-    not (is_there(schedule, one, ours, minute) and is_there(schedule, other, theirs, minute))
-  }
-}

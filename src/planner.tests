@@ -1,4 +1,4 @@
-import ./evening { RequestId }
+import ./evening { Appointment, RequestId }
 import ./reader
 import ./samples
 

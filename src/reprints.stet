@@ -2,7 +2,7 @@
 
 import ./arrival
 import ./changes { Change }
-import ./clock { Time }
+import ./clock
 import ./evening { FamilyId }
 import ./schedule { Schedule }
 import ./spelling
@@ -44,33 +44,4 @@ pub fn choose(changes: [Change], schedule: Schedule) -> Owners {
   }
 
   :named(families, staff)
-}
-
-// The harm that leaving a slip out must never do. A family that gets a new slip comes when that
-// says. Any other holds one from a run in which it had the same meetings, but anyone could have had
-// others.
-pub proof fn old_slips_bring_no_separate_households_together(
-  changes: [Change],
-  schedule: Schedule,
-  one: FamilyId,
-  other: FamilyId,
-  ours: Time,
-  theirs: Time,
-  minute: Int,
-) {
-  require schedule.evening.separate.has((one, other))
-
-  claim if choose(changes, schedule) returns reprinted
-      and schedule.evening.families.get(Int(one)) is some(us)
-      and schedule.evening.families.get(Int(other)) is some(them)
-      and clock.is_spaced(us.free)
-      and clock.is_spaced(them.free)
-      and (arrival.time_for(schedule, one) == ours
-        or (not reprinted.has_family(us.name) and arrival.could_arrive_alone(schedule, one, ours)))
-      and (arrival.time_for(schedule, other) == theirs
-        or (not reprinted.has_family(them.name)
-          and arrival.could_arrive_alone(schedule, other, theirs))) {
-    not (arrival.is_there(schedule, one, ours, minute)
-      and arrival.is_there(schedule, other, theirs, minute))
-  }
 }

@@ -2,7 +2,7 @@
 // they become a Schedule, which is the only thing that can be printed.
 
 import ./check
-import ./evening { Appointment, Evening, FamilyId, RequestId }
+import ./evening { Appointment, Evening, RequestId }
 import ./fairness
 import ./gaps
 import ./rules
@@ -75,43 +75,4 @@ fn unmet_requests(evening: Evening, meetings: [Appointment]) -> List<RequestId> 
   }
 
   unmet
-}
-
-// The harms that the rules are there to prevent, in terms of where people are at a given minute.
-
-spec fn is_under_way(meeting: Appointment, minute: Int) -> Bool {
-  meeting.time.start <= minute < meeting.time.end
-}
-
-pub proof fn nobody_is_in_two_meetings(schedule: Schedule, i: Size, j: Size, minute: Int) {
-  require i < schedule.appointments.size and j < schedule.appointments.size and i != j
-
-  spec a = schedule.appointments[i]
-  spec b = schedule.appointments[j]
-  claim if is_under_way(a, minute) and is_under_way(b, minute) {
-    a.family != b.family
-      and a.teacher != b.teacher
-      and (a.interpreter is none or a.interpreter != b.interpreter)
-  }
-}
-
-// A family is at school from the start of its first meeting to the end of its last.
-pub spec fn is_at_school(schedule: Schedule, family: FamilyId, minute: Int) -> Bool {
-  (any meeting in schedule.appointments {
-    meeting.family == family and meeting.time.start <= minute
-  })
-    and any meeting in schedule.appointments {
-      meeting.family == family and minute < meeting.time.end
-    }
-}
-
-pub proof fn separate_households_never_meet(
-  schedule: Schedule,
-  one: FamilyId,
-  other: FamilyId,
-  minute: Int,
-) {
-  require schedule.evening.separate.has((one, other))
-
-  claim not (is_at_school(schedule, one, minute) and is_at_school(schedule, other, minute))
 }

@@ -1,6 +1,6 @@
 // Improves a timetable by shifting chains of appointments. A family clears a time that it wants,
 // and those who held it are booked again around it. Whoever lost most by that goes next, and so on.
-// Links are kept once they leave their families no worse off overall, and are otherwise undone.
+// Links are accepted once they leave their families no worse off overall, and are otherwise undone.
 
 import random { Rng }
 import ./clock { Span, Time }
@@ -62,7 +62,7 @@ fn Link.families(self) -> List<FamilyId> {
   families
 }
 
-// Adds about half of the households that the link's family is kept apart from.
+// Adds about half of the households that the link's family is apart from.
 fn Link.families_and_some_apart(self, board: Timetable, edit rng: Rng) -> List<FamilyId> {
   var families = @families()
   for other in board.apart_from[@family] {
@@ -136,9 +136,9 @@ fn Chain.undo(self, edit board: Timetable) {
   for _, visit in @originals { board.book_unless_kept(visit) }
 }
 
-// A chain that's no worse is kept too, since moving visits about opens up other chains. Only an
+// A chain that's no worse is accepted too, since moving visits about opens up other chains. Only an
 // extra family or booking justifies a wait that's longer than `longest`.
-fn Chain.is_worth_keeping(self, board: Timetable, longest: Int) -> Bool {
+fn Chain.is_acceptable(self, board: Timetable, longest: Int) -> Bool {
   var before = Hardship {}, after = Hardship {}
   for family, original in @originals {
     before = before.plus(hardship(board, family, original))
@@ -224,9 +224,9 @@ fn try_chain(edit board: Timetable, first: FamilyId, longest: Int, edit rng: Rng
       chain.shift_meetings(edit board, link)
     }
 
-    // Even when the links so far are kept, whoever paid for them gets a turn.
+    // Even when the links so far are accepted, whoever paid for them gets a turn.
     loser = chain.biggest_loser(board)
-    if chain.is_worth_keeping(board, longest) { chain = Chain {} }
+    if chain.is_acceptable(board, longest) { chain = Chain {} }
     mover = loser else break
   }
 

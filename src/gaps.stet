@@ -12,7 +12,7 @@ pub data Slots {
   teacher_gaps: List<Appointment>,  // The teacher isn't booked.
   can_meet: List<Appointment>,      // The family isn't booked, and has time to walk.
   can_talk: List<Appointment>,      // It needs no interpreter, or one is to be had.
-  open: List<Appointment>,          // It's kept apart from its separate households.
+  open: List<Appointment>,          // It's clear of its separate households.
 }
 
 // What the lists mean, stated for the prover.
@@ -176,7 +176,7 @@ pub fn with_interpreter(
   found
 }
 
-fn kept_apart(
+fn with_separation(
   evening: Evening,
   meetings: [Appointment],
   family: FamilyId,
@@ -220,7 +220,7 @@ pub fn slots_for(evening: Evening, meetings: [Appointment], id: RequestId) -> Sl
   teacher_gaps = with_teacher(meetings, request.teacher, common)
   meeting_slots = with_family(evening, meetings, request.family, teacher_gaps)
   talking_slots = with_interpreter(evening, meetings, request.family, meeting_slots)
-  open = kept_apart(evening, meetings, request.family, talking_slots)
+  open = with_separation(evening, meetings, request.family, talking_slots)
   Slots { common, teacher_gaps, can_meet: meeting_slots, can_talk: talking_slots, open }
 }
 
@@ -261,7 +261,7 @@ pub fn can_add(evening: Evening, meetings: [Appointment], extra: Appointment) ->
   check.is_as_requested(evening, extra)
     and check.is_understood(evening, extra)
     and not meetings.any(other => check.clashes(evening, extra, other))
-    and kept_apart(evening, meetings, extra.family, [extra]).has(extra)
+    and with_separation(evening, meetings, extra.family, [extra]).has(extra)
 }
 
 // What it takes for one more meeting to keep a schedule valid.

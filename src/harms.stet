@@ -1,4 +1,5 @@
-// The harms that must never happen, each with its proof. None of this runs, and nothing imports it.
+// The harms that must never happen, each with its proof. None of this runs, and nothing imports it,
+// but `stet prove` and a release both check it.
 //
 // rules.stet says what makes a schedule right. These say what that means for people, so a slip in a
 // rule would show here. Those that take `sections` are in terms of what the office typed. They join
@@ -138,8 +139,9 @@ pub proof fn nobody_comes_late_or_while_busy(schedule: Schedule, family: FamilyI
 
 // Households that attend separately never meet.
 
-// A family is at school from the start of its first meeting to the end of its last.
-pub spec fn is_at_school(schedule: Schedule, family: FamilyId, minute: Int) -> Bool {
+// From the start of the family's first meeting to the end of its last. That's its whole visit only
+// if its slip gives no arrival time.
+pub spec fn is_there_from_first_meeting(schedule: Schedule, family: FamilyId, minute: Int) -> Bool {
   (any meeting in schedule.appointments {
     meeting.family == family and meeting.time.start <= minute
   })
@@ -156,7 +158,8 @@ pub proof fn separate_households_never_meet(
 ) {
   require schedule.evening.separate.has((one, other))
 
-  claim not (is_at_school(schedule, one, minute) and is_at_school(schedule, other, minute))
+  claim not (is_there_from_first_meeting(schedule, one, minute)
+    and is_there_from_first_meeting(schedule, other, minute))
 }
 
 pub proof fn asking_to_be_apart_is_enough(
@@ -169,13 +172,19 @@ pub proof fn asking_to_be_apart_is_enough(
   require meaning.gives_evening(sections, schedule.evening)
   require meaning.asks_to_be_apart(meaning.of_kind(sections, :family), one, other)
 
-  claim not (is_at_school(schedule, one, minute) and is_at_school(schedule, other, minute))
+  claim not (is_there_from_first_meeting(schedule, one, minute)
+    and is_there_from_first_meeting(schedule, other, minute))
 
   separate_households_never_meet(schedule, one, other, minute)
 }
 
-// A family that comes when it's asked to is there from then until its last meeting ends.
-pub spec fn is_there(schedule: Schedule, family: FamilyId, arrives: Int, minute: Int) -> Bool {
+// If a slip gives an arrival time, the visit starts then, and lasts until the last meeting ends.
+pub spec fn is_there_from_arrival(
+  schedule: Schedule,
+  family: FamilyId,
+  arrives: Int,
+  minute: Int,
+) -> Bool {
   arrives <= minute and any meeting in schedule.appointments {
     meeting.family == family and minute < meeting.time.end
   }
@@ -191,7 +200,8 @@ pub proof fn arriving_early_brings_no_separate_households_together(
 
   claim if arrival.time_for(schedule, one) is some(ours)
       and arrival.time_for(schedule, other) is some(theirs) {
-    not (is_there(schedule, one, ours, minute) and is_there(schedule, other, theirs, minute))
+    not (is_there_from_arrival(schedule, one, ours, minute)
+      and is_there_from_arrival(schedule, other, theirs, minute))
   }
 }
 
@@ -218,6 +228,7 @@ pub proof fn old_slips_bring_no_separate_households_together(
       and (arrival.time_for(schedule, other) == theirs
         or (not reprinted.has_family(them.name)
           and arrival.could_arrive_alone(schedule, other, theirs))) {
-    not (is_there(schedule, one, ours, minute) and is_there(schedule, other, theirs, minute))
+    not (is_there_from_arrival(schedule, one, ours, minute)
+      and is_there_from_arrival(schedule, other, theirs, minute))
   }
 }

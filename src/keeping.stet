@@ -1,4 +1,4 @@
-// Chooses which of a list's meetings are kept. The search then has to leave those alone.
+// Chooses which of the meetings that a list promised are kept. The search has to leave those alone.
 
 import ./bookings { Line }
 import ./clock { Time }

@@ -62,7 +62,7 @@ test "a comment is never read as part of a line, wherever it begins" (seed: u32)
   panic("accepted {lines[at]}")
 }
 
-test "a number sign before a digit is kept, on either side of the colon" {
+test "a number sign before a digit is allowed, on either side of the colon" {
   number = "#{each(0..10)}"
   expect parse("family: Jo\nTwin {number} sees: {number}")[0].fields
     == [Field { line: 2, key: "Twin {number} sees", value: number }]

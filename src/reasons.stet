@@ -11,7 +11,7 @@ pub table Reason    | text: Str {
   teacher_full      | "the teacher is booked whenever the family can come"
   family_busy       | "the teacher's gaps clash with the family's other meetings"
   interpreters_busy | "the interpreters are booked or away whenever both can meet"
-  kept_apart        | "the only gaps would break a request to attend separately"
+  not_apart         | "the only gaps would break a request to attend separately"
 }
 
 // Booked or not, an interpreter who speaks the language is free, or else none is needed.
@@ -49,7 +49,7 @@ spec fn is_true(reason: Reason, evening: Evening, meetings: [Appointment], id: R
     :teacher_full => has_common and not has_gap
     :family_busy => has_gap and not can_meet
     :interpreters_busy => is_covered_in_a_gap and not can_talk
-    :kept_apart => can_talk and not is_open
+    :not_apart => can_talk and not is_open
   }
 }
 
@@ -85,7 +85,7 @@ fn reason_for(schedule: Schedule, id: RequestId) -> Reason {
   if slots.can_talk.is_empty() { return :interpreters_busy }
   prove gaps.can_talk(evening, schedule.appointments, id, slots.can_talk[0])
   proof gaps.none_is_open(evening, schedule.appointments, id)
-  :kept_apart
+  :not_apart
 }
 
 pub fn explain_unmet(schedule: Schedule) -> List<(RequestId, Reason)> {

@@ -25,7 +25,7 @@ test "reasons that come from other bookings" {
     first + "language: Urdu\n" + needs_urdu + one_meeting + "interpreter: I\nspeaks: Urdu"
   ) == [:interpreters_busy]
   expect reasons_for(first + "family: F\napart from: G\nAna sees: A\n" + one_meeting)
-    == [:kept_apart]
+    == [:not_apart]
 }
 
 test "an interpreter who has gone home isn't said to be booked" {
@@ -114,7 +114,7 @@ fn is_so(schedule: Schedule, id: RequestId, reason: Reason) -> Bool {
     :teacher_full => not common.is_empty() and gaps.is_empty()
     :family_busy => not gaps.is_empty() and can_meet.is_empty()
     :interpreters_busy => can_meet.any(chance => chance.has_speaker_there) and can_talk.is_empty()
-    :kept_apart => not can_talk.is_empty() and can_talk.all(chance => chance.meets_other_household)
+    :not_apart => not can_talk.is_empty() and can_talk.all(chance => chance.meets_other_household)
   }
 }
 

@@ -1,5 +1,6 @@
 // What makes a schedule right, stated for the prover. None of this runs, and it calls nothing that
-// does, so that a slip in the program can't change the rules too.
+// does, so that a slip in the program can't change the rules too. harms.stet proves that they
+// prevent the harms that they're meant to.
 
 import ./clock { Span }
 import ./evening { Appointment, Evening, FamilyId, RequestId }

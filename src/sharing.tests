@@ -22,7 +22,7 @@ test "a family gives up no more than it has to" {
   expect shared_out(evening, [five, five + 10, five + 20]) == ["17:00 A, 17:20 A", "17:10 A"]
 }
 
-test "a family gives way to several others, but keeps its last meeting" {
+test "a family gives way to several others, but retains its last meeting" {
   others = ["G", "H", "K"].map(name => "family: {name}\nBo sees: A\nCy sees: A\n").join("")
   evening = small_evening(three_children + others, free: [("A", "17:00-17:30")])
   expect shared_out(evening, [five, five + 10, five + 20]) == ["17:00 A", "17:10 A", "17:20 A", ""]
@@ -36,8 +36,8 @@ test "a household comes later for a separate one, and a third family gets the ti
     == ["17:20 A", "17:10 A, 17:22 C", "17:00 B"]
 }
 
-// Every way to keep at least one of the meetings.
-fn ways_to_keep(visit: [Appointment]) -> List<Diary> {
+// Every way to retain at least one of the meetings.
+fn ways_to_retain(visit: [Appointment]) -> List<Diary> {
   var ways: List<Diary> = [[]]
   for meeting in visit { ways.append(ways.map(way => way + [meeting])) }
   ways.filter(way => not way.is_empty())
@@ -52,8 +52,8 @@ test "no family is left out that one other could make room for" (seed: u32) {
     if booked.any(meeting => meeting.family == evening.requests[id].family) { continue }
     for giver: FamilyId, _ in evening.families {
       others = booked.filter(meeting => meeting.family != giver)
-      for kept in ways_to_keep(booked.filter(meeting => meeting.family == giver)) {
-        expect samples.possible_meetings(evening, others + kept, id) == []
+      for retained in ways_to_retain(booked.filter(meeting => meeting.family == giver)) {
+        expect samples.possible_meetings(evening, others + retained, id) == []
       }
     }
   }

@@ -11,17 +11,17 @@ fn shapes_letters(character: Char) -> Bool {
 
 // Evens out the spaces, and drops the invisible characters that a printed name doesn't need.
 pub fn tidy(typed: Str) -> Text {
-  var kept = "", can_be_shaped = false
+  var needed = "", can_be_shaped = false
   for character in typed.chars {
     if not unicode.is_default_ignorable(character) {
-      kept.push_char(character)
+      needed.push_char(character)
       can_be_shaped = character.utf8_size() > 1 and not character.is_space()
     } else if can_be_shaped and shapes_letters(character) {
-      kept.push_char(character)
+      needed.push_char(character)
     }
   }
 
-  unicode.words(kept).join(" ")
+  unicode.words(needed).join(" ")
 }
 
 // Two names are the same if they have the same key. Word processors curl an apostrophe either way.

@@ -147,7 +147,7 @@ pub fn interpreter_changes(diary: [Appointment]) -> Int {
   changes
 }
 
-// The parts of the evening between the visits of the households that this one is kept apart from.
+// The parts of the evening between the visits of the households that this one is apart from.
 // Its own visit has to be all in one part, so once that has begun, only that part is returned.
 pub fn Timetable.stretches(self, family: FamilyId) -> List<Span> {
   var stretches: List<Span> = [@evening.hours]

@@ -89,7 +89,7 @@ test "nobody is asked to come before the evening opens or they're free" {
   expect_printed("--only slips", spring(sections, arrive_early: 15), printed)
 }
 
-test "a break in free time holds an arrival back, but a join doesn't" {
+test "a break in free time makes an arrival later, but a join doesn't" {
   sections = """
     teacher: Ms Okafor
       room: A1

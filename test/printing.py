@@ -4,15 +4,14 @@ import os
 import random
 import subprocess
 
-from audit import print_sheets
-from whole_school import awkward_school
+from support.audit import print_sheets
+from support.large_samples import awkward_school
 
 file = awkward_school().text(random.Random(1))
 
 kinds = ["summary", "unmet", "slips", "doors", "interpreters"]
 one_by_one = [print_sheets(file, "--rounds", "5", "--only", kind) for kind in kinds]
 assert "\f".join(one_by_one) == print_sheets(file, "--rounds", "5")
-
 
 
 def check_lost(output):

@@ -9,13 +9,13 @@ import random
 import time
 from collections import Counter
 
-from audit import (
+from support.audit import (
     HELD_BACK, Bookings, audit, check_no_worse_than_draft, is_free, print_sheets, read_arrival, read_sheets,
     read_slip, table_rows,
 )
-from school import Family, spans_text
-from small_schools import LANGUAGES, MIDNIGHT, draw_free, draw_school
-from whole_school import awkward_school, whole_school
+from support.large_samples import awkward_school, whole_school
+from support.school import Family, spans_text
+from support.small_samples import LANGUAGES, MIDNIGHT, draw_free, draw_school
 
 
 def request_of(m):

@@ -12,7 +12,7 @@ import subprocess
 from collections import Counter, defaultdict, namedtuple
 from fractions import Fraction
 
-from school import spans_text
+from .school import spans_text
 
 Meeting = namedtuple("Meeting", "start end room teacher family child interpreter")
 Report = namedtuple("Report", "meetings reasons waits arrival_limits")

@@ -4,8 +4,8 @@ import os
 import random
 import subprocess
 
-from support.audit import print_sheets
 from support.large_samples import awkward_school
+from support.sheets import print_sheets
 
 file = awkward_school().text(random.Random(1))
 

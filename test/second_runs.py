@@ -9,12 +9,11 @@ import random
 import time
 from collections import Counter
 
-from support.audit import (
-    HELD_BACK, Bookings, audit, check_no_worse_than_draft, is_free, print_sheets, read_arrival, read_sheets,
-    read_slip, table_rows,
-)
+from support.audit import HELD_BACK, audit, check_no_worse_than_draft, read_sheets
+from support.diaries import Diaries, is_free
 from support.large_samples import awkward_school, whole_school
 from support.school import Family, spans_text
+from support.sheets import print_sheets, read_slip, split_arrival, split_sheets, table_rows
 from support.small_samples import LANGUAGES, MIDNIGHT, draw_free, draw_school
 
 
@@ -36,8 +35,8 @@ def list_text(listed):
     return "bookings: Test\n" + "".join(", ".join(filter(None, line)) + "\n" for line in lines)
 
 
-def is_allowed(kept, m):
-    school = kept.school
+def is_allowed(diaries, m):
+    school = diaries.school
     teacher, family = school.teachers[m.teacher], school.families[m.family]
     helper = school.interpreters.get(m.interpreter)
     is_understood = helper and family.language in helper.speaks and is_free(helper, m)
@@ -46,13 +45,13 @@ def is_allowed(kept, m):
         and m.start in range(school.opens, school.closes - teacher.minutes + 1, school.step)
         and is_free(teacher, m) and is_free(family, m)
         and (is_understood if family.language else not m.interpreter)
-        and all(kept.has_time(name, m) for name in filter(None, [m.teacher, m.family, m.interpreter]))
-        and kept.is_kept_apart(m.family, kept.diaries[m.family] + [m])
+        and all(diaries.has_time(name, m) for name in filter(None, [m.teacher, m.family, m.interpreter]))
+        and diaries.stays_apart(m.family, diaries[m.family] + [m])
     )
 
 
 def meetings_to_keep(school, sent):
-    asked, diaries, kept = list_of(school, []), Bookings(school, []), {}
+    asked, diaries, kept = list_of(school, []), Diaries(school, []), {}
     wanted = [m for request, m in sent.items() if m and request in asked]
 
     def try_to_keep(m):
@@ -80,11 +79,6 @@ def owners_of(changed, sent, now):
     return helpers.union(*((family, teacher) for family, _, teacher in changed))
 
 
-def owner(sheet):
-    """The office's sheets have none."""
-    return sheet.splitlines()[1].partition(": ")[2].partition(", ")[0]
-
-
 def audit_second_run(school, file, sent, rounds):
     """Returns the kept meetings, the requests that changed, all the sheets, and those that --changed left out."""
     with open("sent.txt", "w", encoding="utf-8") as saved:
@@ -106,9 +100,9 @@ def audit_second_run(school, file, sent, rounds):
     ], lines
 
     held_back = {name for name, limit in zip(school.families, report.arrival_limits) if limit == HELD_BACK}
-    owners, sheets = owners_of(changed, sent, now) | held_back | {""}, printed.split("\f")
-    assert print_sheets(file, *options, "--changed").split("\f") == [s for s in sheets if owner(s) in owners]
-    return kept, changed, sheets, [s for s in sheets if owner(s) not in owners]
+    owners, sheets = owners_of(changed, sent, now) | held_back | {""}, split_sheets(printed)
+    assert split_sheets(print_sheets(file, *options, "--changed")) == [s for s in sheets if s.owner in owners]
+    return kept, changed, sheets, [s for s in sheets if s.owner not in owners]
 
 
 def edit_school(rng, school):
@@ -161,28 +155,21 @@ def edit_list(rng, school, sent):
     return dict(lines)
 
 
-def cut_arrival(sheet):
-    """Returns its arrival time, if it has one, and all its other lines."""
-    lines = sheet.splitlines()
-    body = lines[3:]
-    return read_arrival(body), lines[:3] + body
-
-
 def check_is_up_to_date(before, at_home, sheet):
     """A household that was apart from another may have been asked to come later than it now needs to."""
     if at_home != sheet:
-        (promised, old_lines), (needed, lines) = cut_arrival(at_home), cut_arrival(sheet)
-        assert old_lines == lines and Bookings(before, []).apart[owner(sheet)] and promised > needed, (at_home, sheet)
+        (promised, old_lines), (needed, lines) = split_arrival(at_home.body), split_arrival(sheet.body)
+        assert (at_home.top, old_lines) == (sheet.top, lines), (at_home, sheet)
+        assert before.apart()[sheet.owner] and promised > needed, (at_home, sheet)
 
 
 def check_nobody_meets(school, in_hand):
     """Each family is there from when its slip says, until the separation after its last meeting has passed."""
     stays = {}
     for name in school.families:
-        arrival, lines = cut_arrival(in_hand[name])
-        meetings, _ = read_slip(name, lines[3:])
-        comes = arrival if arrival is not None else min((m.start for m in meetings), default=0)
-        stays[name] = {minute for m in meetings for minute in range(comes, m.end + school.separation)}
+        slip = read_slip(name, in_hand[name].body)
+        comes = slip.arrival if slip.arrival is not None else min((m.start for m in slip.meetings), default=0)
+        stays[name] = {minute for m in slip.meetings for minute in range(comes, m.end + school.separation)}
     for name, family in school.families.items():
         for other in family.apart_from:
             assert not stays[name] & stays[other], (in_hand[name], in_hand[other])
@@ -204,22 +191,22 @@ def try_small_school(rng):
         return s.walks, [s.families[name].language for name in before.families if name in school.families]
 
     # The harm: someone holds a sheet that's out of date, and gets no new one.
-    at_home = {owner(s): s for s in first_sheets.split("\f")}
+    at_home = {s.owner: s for s in split_sheets(first_sheets)}
     if sent is handed_out and walks_and_languages(school) == walks_and_languages(before):
         for sheet in left_out:
-            if "No meetings" not in sheet:
-                check_is_up_to_date(before, at_home[owner(sheet)], sheet)
+            if "No meetings" not in sheet.text:
+                check_is_up_to_date(before, at_home[sheet.owner], sheet)
 
     # The worst harm: old and new slips bring separate households together. As README.md says, the
     # office reprints the slip of a family whose own lines it has edited by hand.
     by_hand = {request[0] for request in handed_out if sent.get(request) != handed_out[request]}
-    in_hand = {owner(s): at_home[owner(s)] if s in left_out and owner(s) not in by_hand else s for s in sheets}
+    in_hand = {s.owner: at_home[s.owner] if s in left_out and s.owner not in by_hand else s for s in sheets}
     check_nobody_meets(school, in_hand)
 
     assert not (changed and sent is handed_out and school == before), changed
     return {
         "no changes": not changed,
-        "a new slip with no changes": not changed and any(owner(s) and s not in left_out for s in sheets),
+        "a new slip with no changes": not changed and any(s.owner and s not in left_out for s in sheets),
         "a kept start": any(m.room != sent[request_of(m)].room for m in kept),
         "another interpreter": any(m.interpreter not in ["", sent[request_of(m)].interpreter] for m in kept),
         "a meeting that isn't kept": len(kept) < sum(bool(sent.get(request)) for request in list_of(school, [])),

@@ -4,7 +4,8 @@ import itertools
 import random
 from collections import Counter
 
-from support.audit import audit, check_no_worse_than_draft, print_sheets
+from support.audit import audit, check_no_worse_than_draft
+from support.sheets import print_sheets
 from support.small_samples import draw_school
 
 
@@ -39,8 +40,8 @@ if __name__ == "__main__":
         except Exception:
             print(f"With --rounds {rounds}, this fails:\n{file}")
             raise
-        meetings, reasons, _, arrival_limits = report
-        seen.update({**features(school, meetings), **dict.fromkeys(reasons + arrival_limits, True)})
+        seen.update(features(school, report.meetings))
+        seen.update(dict.fromkeys(report.reasons + report.arrival_limits, True))
 
     # Four features, seven reasons and five kinds of arrival. If the draws stopped reaching one, it
     # would go unchecked.

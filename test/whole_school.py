@@ -3,8 +3,9 @@
 import random
 import time
 
-from support.audit import audit, check_no_worse_than_draft, print_sheets
+from support.audit import audit, check_no_worse_than_draft
 from support.large_samples import awkward_school, whole_school
+from support.sheets import print_sheets
 
 
 def run(school, *options):
@@ -14,7 +15,7 @@ def run(school, *options):
     seconds = time.monotonic() - started
     report = audit(school, printed)
     check_no_worse_than_draft(report, file)
-    _, reasons, waits, _ = report
+    reasons, waits = report.reasons, report.waits
     print(
         f"{len(school.families)} families {' '.join(options)}: {len(reasons)} unmet, longest wait "
         f"{max(waits)}, average {sum(waits) / len(waits):.1f}, in {seconds:.1f} s"

@@ -7,6 +7,7 @@ Teacher = namedtuple("Teacher", "room minutes free")
 Interpreter = namedtuple("Interpreter", "speaks free")
 Family = namedtuple("Family", "language free apart_from requests")
 Walk = namedtuple("Walk", "minutes origins destinations")
+Meeting = namedtuple("Meeting", "start end room teacher family child interpreter")
 
 
 def clock(minute):
@@ -38,6 +39,15 @@ class School:
             if (a in origins and b in destinations) or (b in origins and a in destinations):
                 return minutes
         return self.walking
+
+    def apart(self):
+        """The households that each one is apart from, whichever of the two asked."""
+        apart = {name: [] for name in self.families}
+        for name, family in self.families.items():
+            for other in family.apart_from:
+                apart[name].append(other)
+                apart[other].append(name)
+        return apart
 
     def text(self, rng):
         """The same school can be typed in many ways, and `rng` picks one."""

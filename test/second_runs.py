@@ -1,20 +1,39 @@
 #!/usr/bin/env python3
 """Hands out slips, edits the evening and perhaps its list, and audits the run that keeps that list.
 
-Which meetings are kept, and what Changes says, are worked out here from the ticket's words.
+Which meetings are kept, and what Changes says, are worked out here from the rules in README.md.
 A list is a dict from (family, child, teacher) to a Meeting, or to None for an unmet request.
 """
 import copy
 import random
 import time
 from collections import Counter
+from dataclasses import dataclass
 
 from support.audit import HELD_BACK, audit, check_no_worse_than_draft, read_sheets
 from support.diaries import Diaries, is_free
+from support.edits import edit_list, edit_school
 from support.large_samples import awkward_school, whole_school
-from support.school import Family, spans_text
+from support.school import School, spans_text
 from support.sheets import print_sheets, read_slip, split_arrival, split_sheets, table_rows
-from support.small_samples import LANGUAGES, MIDNIGHT, draw_free, draw_school
+from support.small_samples import draw_school
+
+
+@dataclass
+class FirstRun:
+    school: School
+    saved: dict  # Its list, before anyone edits it.
+    at_home: dict  # Its sheets, by their owners.
+
+
+@dataclass
+class SecondRun:
+    school: School
+    sent: dict  # The list that it was given.
+    kept: list  # The meetings that it had to keep.
+    changed: list  # The requests that have a row in Changes.
+    sheets: list  # All that it prints without --changed.
+    left_out: list  # The sheets that --changed leaves out.
 
 
 def request_of(m):
@@ -79,8 +98,13 @@ def owners_of(changed, sent, now):
     return helpers.union(*((family, teacher) for family, _, teacher in changed))
 
 
+def audit_first_run(school, file, rounds):
+    printed = print_sheets(file, "--rounds", rounds)
+    saved = list_of(school, audit(school, printed).meetings)
+    return FirstRun(school, saved, at_home={sheet.owner: sheet for sheet in split_sheets(printed)})
+
+
 def audit_second_run(school, file, sent, rounds):
-    """Returns the kept meetings, the requests that changed, all the sheets, and those that --changed left out."""
     with open("sent.txt", "w", encoding="utf-8") as saved:
         saved.write(list_text(sent))
     options = ["--keep", "sent.txt", "--rounds", rounds]
@@ -102,57 +126,7 @@ def audit_second_run(school, file, sent, rounds):
     held_back = {name for name, limit in zip(school.families, report.arrival_limits) if limit == HELD_BACK}
     owners, sheets = owners_of(changed, sent, now) | held_back | {""}, split_sheets(printed)
     assert split_sheets(print_sheets(file, *options, "--changed")) == [s for s in sheets if s.owner in owners]
-    return kept, changed, sheets, [s for s in sheets if s.owner not in owners]
-
-
-def edit_school(rng, school):
-    """Something that could happen once the slips have gone home."""
-    name = rng.choice(list(school.teachers))
-    family = rng.choice(list(school.families))
-
-    def change(people, name, **details):
-        people[name] = people[name]._replace(**details)
-
-    edit = rng.randrange(9)
-    if edit == 0 and len(school.families) > 1:
-        del school.families[family]
-        for other, f in school.families.items():
-            change(school.families, other, apart_from=[apart for apart in f.apart_from if apart != family])
-    elif edit == 1:
-        late = Family(None, draw_free(rng, school), rng.choice([[], [family]]), [("Cy", name)])
-        school.families = {f"Late {rng.randrange(1000)}": late, **school.families}
-    elif edit == 2:
-        requests = school.families[family].requests
-        change(school.families, family, requests=requests + [(f"Child {len(requests)}", name)])
-    elif edit == 3:
-        details = rng.choice([{"free": draw_free(rng, school)}, {"minutes": rng.randint(1, 15)}])
-        change(school.teachers, name, **details)
-    elif edit == 4:
-        school.walks = []
-        change(school.teachers, name, room=f"Room {rng.randrange(5)}")
-    elif edit == 5 and school.interpreters:
-        del school.interpreters[rng.choice(list(school.interpreters))]
-    elif edit == 6:
-        change(school.families, family, language=rng.choice([None, *LANGUAGES]))
-    elif edit == 7:
-        others = [other for other in school.families if other != family]
-        change(school.families, family, apart_from=rng.sample(others, min(1, len(others))))
-    elif edit == 8:
-        school.separation = rng.randrange(20)
-
-
-def edit_list(rng, school, sent):
-    lines = []
-    for request, m in sent.items():
-        if m and rng.random() < 0.3:
-            start = rng.randrange(max(school.opens - 5, 0), school.closes)
-            m = m._replace(start=start, end=min(start + m.end - m.start, MIDNIGHT))
-        if m and rng.random() < 0.2:
-            m = m._replace(interpreter=rng.choice(["", "I0", "I1", "I2"]))
-        if rng.random() < 0.9:
-            lines.append((request, m))
-    rng.shuffle(lines)
-    return dict(lines)
+    return SecondRun(school, sent, kept, changed, sheets, left_out=[s for s in sheets if s.owner not in owners])
 
 
 def check_is_up_to_date(before, at_home, sheet):
@@ -163,9 +137,31 @@ def check_is_up_to_date(before, at_home, sheet):
         assert before.apart()[sheet.owner] and promised > needed, (at_home, sheet)
 
 
-def check_nobody_meets(school, in_hand):
+def check_no_sheet_is_stale(first, second):
+    """Nobody holds a sheet that's out of date and gets no new one, except after the edits that README.md names."""
+    in_both = [name for name in first.school.families if name in second.school.families]
+
+    def walks_and_languages(school):
+        return school.walks, [school.families[name].language for name in in_both]
+
+    if second.sent == first.saved and walks_and_languages(second.school) == walks_and_languages(first.school):
+        for sheet in second.left_out:
+            if "No meetings" not in sheet.text:
+                check_is_up_to_date(first.school, first.at_home[sheet.owner], sheet)
+
+
+def sheets_in_hand(first, second):
+    """As README.md says, the office also reprints the slip of a family whose lines it has edited by hand."""
+    by_hand = {request[0] for request, m in first.saved.items() if second.sent.get(request) != m}
+    return {
+        s.owner: first.at_home[s.owner] if s in second.left_out and s.owner not in by_hand else s
+        for s in second.sheets
+    }
+
+
+def check_separate_households_never_meet(first, second):
     """Each family is there from when its slip says, until the separation after its last meeting has passed."""
-    stays = {}
+    school, in_hand, stays = second.school, sheets_in_hand(first, second), {}
     for name in school.families:
         slip = read_slip(name, in_hand[name].body)
         comes = slip.arrival if slip.arrival is not None else min((m.start for m in slip.meetings), default=0)
@@ -175,51 +171,41 @@ def check_nobody_meets(school, in_hand):
             assert not stays[name] & stays[other], (in_hand[name], in_hand[other])
 
 
-def try_small_school(rng):
-    """Returns what it put to the test."""
+def check_only_edits_bring_changes(first, second):
+    if (second.school, second.sent) == (first.school, first.saved):
+        assert not second.changed, second.changed
+
+
+def run_small_school(rng):
+    """Draws a school, and returns its runs before and after some edits."""
     before = draw_school(rng)
-    first_sheets = print_sheets(before.text(rng), "--rounds", "1")
-    sent = handed_out = list_of(before, audit(before, first_sheets).meetings)
+    first = audit_first_run(before, before.text(rng), "1")
     school = copy.deepcopy(before)
     for _ in range(rng.randrange(5)):
         edit_school(rng, school)
-    if rng.random() < 0.5:
-        sent = edit_list(rng, school, sent)
-    kept, changed, sheets, left_out = audit_second_run(school, school.text(rng), sent, rng.choice(["0", "1", "20"]))
+    sent = edit_list(rng, school, first.saved) if rng.random() < 0.5 else first.saved
+    return first, audit_second_run(school, school.text(rng), sent, rng.choice(["0", "1", "20"]))
 
-    def walks_and_languages(s):
-        return s.walks, [s.families[name].language for name in before.families if name in school.families]
 
-    # The harm: someone holds a sheet that's out of date, and gets no new one.
-    at_home = {s.owner: s for s in split_sheets(first_sheets)}
-    if sent is handed_out and walks_and_languages(school) == walks_and_languages(before):
-        for sheet in left_out:
-            if "No meetings" not in sheet.text:
-                check_is_up_to_date(before, at_home[sheet.owner], sheet)
-
-    # The worst harm: old and new slips bring separate households together. As README.md says, the
-    # office reprints the slip of a family whose own lines it has edited by hand.
-    by_hand = {request[0] for request in handed_out if sent.get(request) != handed_out[request]}
-    in_hand = {s.owner: at_home[s.owner] if s in left_out and s.owner not in by_hand else s for s in sheets}
-    check_nobody_meets(school, in_hand)
-
-    assert not (changed and sent is handed_out and school == before), changed
+def features(run):
+    """What a second run put to the test."""
+    still_wanted = sum(bool(run.sent.get(request)) for request in list_of(run.school, []))
     return {
-        "no changes": not changed,
-        "a new slip with no changes": not changed and any(s.owner and s not in left_out for s in sheets),
-        "a kept start": any(m.room != sent[request_of(m)].room for m in kept),
-        "another interpreter": any(m.interpreter not in ["", sent[request_of(m)].interpreter] for m in kept),
-        "a meeting that isn't kept": len(kept) < sum(bool(sent.get(request)) for request in list_of(school, [])),
+        "no changes": not run.changed,
+        "a new slip with no changes": not run.changed and any(s.owner and s not in run.left_out for s in run.sheets),
+        "a kept start": any(m.room != run.sent[request_of(m)].room for m in run.kept),
+        "another interpreter": any(m.interpreter not in ["", run.sent[request_of(m)].interpreter] for m in run.kept),
+        "a meeting that isn't kept": len(run.kept) < still_wanted,
     }
 
 
-def cancel_in_whole_school(school, rounds):
+def cancel_in_whole_school(before, rounds):
     """One family cancels, and every meeting that was promised to another stays as it was."""
-    first_sheets = print_sheets(school.text(random.Random(1)), "--rounds", rounds)
-    sent = list_of(school, audit(school, first_sheets).meetings)
+    sent = audit_first_run(before, before.text(random.Random(1)), rounds).saved
+    school = copy.deepcopy(before)
     gone, _ = school.families.popitem()
     started = time.monotonic()
-    _, changed, _, _ = audit_second_run(school, school.text(random.Random(2)), sent, rounds)
+    changed = audit_second_run(school, school.text(random.Random(2)), sent, rounds).changed
     print(f"{len(school.families)} families: {len(changed)} changes, audited in {time.monotonic() - started:.1f} s")
     assert changed and all(request[0] == gone or not sent[request] for request in changed), changed
 
@@ -228,10 +214,14 @@ if __name__ == "__main__":
     seen = Counter()
     for seed in range(1500):
         try:
-            seen.update(try_small_school(random.Random(seed)))
+            first, second = run_small_school(random.Random(seed))
+            check_no_sheet_is_stale(first, second)
+            check_separate_households_never_meet(first, second)
+            check_only_edits_bring_changes(first, second)
         except Exception:
             print(f"Seed {seed} fails.")
             raise
+        seen.update(features(second))
 
     print(*(f"{count} evenings: {what}" for what, count in seen.items()), sep="\n")
     assert min(seen.values()) >= 20

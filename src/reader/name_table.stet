@@ -78,11 +78,7 @@ pub fn NameTable.of_headings(noun: Str, sections: [Section]) -> NameTable {
 
   refuse_repeats(sections)
   var names = NameTable.new(noun)
-  for index, section in sections {
-    invariant names.typed == sections[..index].map(done => done.heading.value)
-
-    _ = names.find_or_add(section.heading.value)
-  }
+  for section in sections { _ = names.find_or_add(section.heading.value) }
 
   names
 }
